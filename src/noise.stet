@@ -1,0 +1,30 @@
+// Generates terrains from seeded noise. The same source always gives the same terrain.
+import extra/perlin
+import ./terrain { Cell, Millimetres, Side, Terrain, max_elevation }
+
+// The distance between hilltops in the first octave, in cells. Each further octave halves it.
+// Saved steps only replay while this and `elevation` stay as they are.
+const hill_spacing = 32.0
+
+pub type Octaves = Int where 1 <= it <= 32
+
+// A rectangle of a seed's endless landscape, whose north-west cell is (x, y).
+pub data Window { x: Size = 0, y: Size = 0, width: Side, height: Side }
+
+pub data Source { seed: u64, octaves: Octaves, window: Window }
+
+pub fn Source.generate(self) -> Terrain {
+  claim result.width == @window.width and result.height == @window.height
+
+  noise = perlin.Noise { grid_spacing: hill_spacing, seed: @seed, octaves: @octaves }
+  Terrain.filled_by(@window.width, @window.height, cell => {
+    elevation(noise, Cell { x: @window.x + cell.x, y: @window.y + cell.y })
+  })
+}
+
+// Samples the middle of the cell, since the noise is 0 at the origin whatever its seed.
+fn elevation(noise: perlin.Noise, cell: Cell) -> Millimetres {
+  fraction = (noise.sample(F64(cell.x) + 0.5, F64(cell.y) + 0.5) + 1.0) / 2.0
+  (fraction * F64(max_elevation)).round().to_int(0, max_elevation)
+    else panic("noise is from -1 to 1")
+}
