@@ -1,0 +1,63 @@
+import ./helpers { Patch, sketch }
+
+const middle = Cell { x: 1, y: 1 }
+
+test "a cell takes its neighbour's height" {
+  expect flattened(sketch("123/456/789"), middle, :north_east) == sketch("123/436/789")
+  expect flattened(sketch("123/456/789"), middle, :south) == sketch("123/486/789")
+}
+
+test "a pit can be filled" { expect can_flatten(sketch("555/505/555"), middle, :north) }
+
+test "a cell that a neighbour drains through can't be raised above it" {
+  expect not can_flatten(sketch("9999/0129/9999"), middle, :north)
+  expect can_flatten(sketch("9999/0129/9999"), middle, :east)
+  expect can_flatten(sketch("9999/0120/9999"), middle, :north)
+}
+
+test "a flat can't be dammed, though that would leave no single low cell" {
+  expect not can_flatten(sketch("99999/01119/99999"), middle, :north)
+}
+
+test "the cell and its neighbour have to be on the terrain" {
+  expect not can_flatten(sketch("12/34"), middle, :east)
+  expect not can_flatten(sketch("12/34"), Cell { x: each(2, -1, Int.max_value()), y: 0 }, :east)
+}
+
+// Lists the floor of each basin. A cell is on one if its water can reach nothing lower.
+fn floors(terrain: Terrain) -> List<Set<Cell>> {
+  var found = List<Set<Cell>>()
+  for start in terrain.cells() {
+    var wet: List<Cell> = [start], done = 0
+    while done < wet.size {
+      cell = wet[done]
+      done += 1
+      for next in terrain.cells() {
+        is_near = (next.x - cell.x).abs() <= 1 and (next.y - cell.y).abs() <= 1
+        if is_near and terrain.at(next) <= terrain.at(cell) { wet.push_unique(next) }
+      }
+    }
+
+    if wet.all(cell => terrain.at(cell) == terrain.at(start)) { found.push_unique(Set.of(wet)) }
+  }
+
+  found
+}
+
+test "however many cells are flattened, each basin is one of the original's" (
+  patch: Patch,
+  moves: List<(u8, Direction)>,
+) {
+  original = patch.terrain()
+  cells = original.cells()
+  var terrain = original
+  for (index, toward) in moves {
+    cell = cells[Int(index) % cells.size]
+    if can_flatten(terrain, cell, toward) { terrain = flattened(terrain, cell, toward) }
+  }
+
+  before = floors(original)
+  after = floors(terrain)
+  expect after.size <= before.size
+  for floor in after { expect before.any(earlier => floor.has_all(earlier)) }
+}
