@@ -90,7 +90,7 @@ pub fn flattened(terrain: Terrain, cell: Cell, toward: Direction) -> Terrain {
   claim has_no_new_minimum(terrain, result) by { keeps_minima(terrain, result, cell, toward) }
   claim has_no_new_basin(terrain, result) by { keeps_basins(terrain, result, cell, toward) }
 
-  var after = terrain
+  var after = copy terrain
   after.set(cell, terrain.at(cell.neighbour(toward)))
   after
 }

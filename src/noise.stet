@@ -1,6 +1,6 @@
 // Generates terrains from seeded noise. The same source always gives the same terrain.
 import extra/perlin
-import ./terrain { Cell, Millimetres, Side, Terrain, max_elevation }
+import ./terrain { Cell, Millimetres, Side, Terrain, max_elevation, max_side }
 
 // The distance between hilltops in the first octave, in cells. Each further octave halves it.
 // Saved steps only replay while this and `elevation` stay as they are.
@@ -10,6 +10,14 @@ pub type Octaves = Int where 1 <= it <= 32
 
 // A rectangle of a seed's endless landscape, whose north-west cell is (x, y).
 pub data Window { x: Size = 0, y: Size = 0, width: Side, height: Side }
+  where x + width <= max_side and y + height <= max_side, "is too far out"
+
+pub fn Window.contains(self, inner: Window) -> Bool {
+  @x <= inner.x
+    and inner.x + inner.width <= @x + @width
+    and @y <= inner.y
+    and inner.y + inner.height <= @y + @height
+}
 
 pub data Source { seed: u64, octaves: Octaves, window: Window }
 

@@ -1,7 +1,8 @@
 // A rectangle of heights, and the ways to move around on it.
 
 // The noise can't be sampled much further out than this at its finest octave.
-pub type Side = Int where 1 <= it <= 10_000_000
+pub const max_side = 10_000_000
+pub type Side = Int where 1 <= it <= max_side
 
 // Generated ground spans ten metres.
 pub const max_elevation = 10_000
@@ -38,7 +39,13 @@ pub Terrain is Equal
 pub fn Terrain.filled_by(width: Side, height: Side, elevation: fn(Cell) -> Millimetres) -> Terrain {
   claim result.width == width and result.height == height
 
-  rows = List.filled_by(height, y => List.filled_by(width, x => elevation(Cell { x, y })))
+  var rows = List<List<Millimetres>>()
+  for y in 0..height {
+    var row = List<Millimetres>()
+    for x in 0..width { row.push(elevation(Cell { x, y })) }
+    rows.push(row)
+  }
+
   Terrain { width, height, rows }
 }
 

@@ -1,0 +1,107 @@
+// The steps that shrink a terrain, and the record of them that lets it be made again.
+import ./flatten { can_flatten, flattened, has_no_new_basin, has_no_new_minimum, is_flattening }
+import ./noise { Octaves, Source, Window }
+import ./terrain { Cell, Direction, Terrain }
+
+pub type Step =
+  | keep_octaves(Octaves)  // drop the finest octaves, and leave this many
+  | narrow(Window)         // keep only this part of the landscape
+  | flatten(Flattening)
+
+// The cell is counted from the corner of the narrowed terrain.
+pub data Flattening { cell: Cell, toward: Direction }
+
+// A terrain on its way to being shrunk.
+pub type Specimen {
+  pub readonly source: Source,
+  pub readonly terrain: Terrain,
+  pub readonly is_flattened: Bool,
+}
+  claim @terrain.width == @source.window.width and @terrain.height == @source.window.height
+
+pub Specimen is Equal
+
+pub fn Specimen.new(source: Source) -> Specimen {
+  Specimen { source, terrain: source.generate(), is_flattened: false }
+}
+
+pub spec fn is_no_larger(after: Specimen, before: Specimen) -> Bool {
+  after.source.octaves <= before.source.octaves
+    and after.terrain.width <= before.terrain.width
+    and after.terrain.height <= before.terrain.height
+}
+
+// Takes a step, or returns none if it isn't allowed. Shrinking and replaying both go through here.
+pub fn Specimen.after(self, step: Step) -> Specimen? {
+  claim if result is some(next) { is_no_larger(next, self) }
+  claim if result is some(next) and step is :flatten(move) {
+    is_flattening(@terrain, next.terrain, move.cell, move.cell.neighbour(move.toward))
+      and has_no_new_minimum(@terrain, next.terrain)
+      and has_no_new_basin(@terrain, next.terrain)
+  }
+
+  // Generating the terrain again would undo any flattening, so those steps have to come first.
+  match step {
+    :keep_octaves(octaves) => {
+      if @is_flattened or octaves > @source.octaves { return none }
+      Specimen(Source { ..@source, octaves })
+    }
+    :narrow(window) => {
+      if @is_flattened or not @source.window.contains(window) { return none }
+      Specimen(Source { ..@source, window })
+    }
+    :flatten(Flattening { cell, toward }) => {
+      if not can_flatten(@terrain, cell, toward) { return none }
+      Specimen { source: @source, terrain: flattened(@terrain, cell, toward), is_flattened: true }
+    }
+  }
+}
+
+// What these steps make of the terrain that `start` generates, or none if one isn't allowed.
+pub spec fn outcome(start: Source, steps: [Step]) -> Specimen? {
+  last = steps.last() else return generated(start)
+  (try outcome(start, steps[..steps.size - 1])).after(last)
+}
+
+// The result is optional so that a proof can read a call that panics as none.
+pub fn generated(start: Source) -> Specimen? { Specimen(start) }
+
+// A specimen, with the steps that led to it.
+pub type Trail {
+  pub readonly start: Source,
+  pub readonly steps: List<Step>,
+  pub readonly specimen: Specimen,
+}
+  claim outcome(@start, @steps) == @specimen
+
+pub fn Trail.new(start: Source) -> Trail {
+  claim result.start == start and result.steps.is_empty()
+
+  Trail { start, steps: [], specimen: Specimen(start) }
+}
+
+// `next` is passed in because the caller has already made it, to try the step out.
+pub fn Trail.record(edit self, step: Step, take next: Specimen) {
+  proved require @specimen.after(step) == next
+  claim @start == old @start and @steps == old @steps + [step] and @specimen == old next
+
+  @steps.push(step)
+  @specimen = next
+}
+
+// Steps are numbered from 1.
+pub data ForbiddenStep { number: Int }
+
+pub fn replay(start: Source, steps: [Step]) -> Specimen {
+  claim succeeds == (outcome(start, steps) is not none)
+  claim if succeeds { result == outcome(start, steps) }
+
+  var specimen = Specimen(start)
+  for index, step in steps {
+    invariant outcome(start, steps[..index]) == specimen
+
+    specimen = specimen.after(step) else fail ForbiddenStep { number: index + 1 }
+  }
+
+  specimen
+}
