@@ -1,0 +1,80 @@
+// Searches for a terrain that breaks a property, and shrinks it.
+import ./noise { Source, Window }
+import ./steps { Step, Trail, outcome }
+import ./terrain { Terrain }
+
+// The property fails on the generated terrain, and again after each step.
+pub spec fn fails_throughout(trail: Trail, holds: readonly fn(Terrain) -> Bool) -> Bool {
+  every count in 0..=trail.steps.size {
+    outcome(trail.start, trail.steps[..count]) is some(specimen) and not holds(specimen.terrain)
+  }
+}
+
+// Tries `first` and then the seeds after it, and shrinks the first terrain that breaks the
+// property. Returns none if it holds for all of them.
+pub fn find(first: Source, tries: Size, holds: readonly fn(Terrain) -> Bool) -> Trail? {
+  claim if result is some(trail) { fails_throughout(trail, holds) }
+  claim if result is some(trail) { not holds(trail.specimen.terrain) }
+
+  for offset in 0..tries {
+    // The seed after the largest is 0.
+    var trail = Trail(Source { ..first, seed: first.seed +% u64(offset) })
+    if holds(trail.specimen.terrain) { continue }
+
+    // A narrower window may need fewer octaves, so these take turns until neither helps.
+    while drop_octaves(edit trail, holds) or narrow(edit trail, holds) {
+      invariant fails_throughout(trail, holds)
+    }
+
+    return trail
+  }
+
+  none
+}
+
+// Keeps the first of these steps that's allowed and leaves the property failing, if there is one.
+fn try_steps(edit trail: Trail, steps: [Step], holds: readonly fn(Terrain) -> Bool) -> Bool {
+  claim if fails_throughout(old trail, holds) { fails_throughout(trail, holds) }
+
+  for step in steps {
+    next = trail.specimen.after(step) else continue
+    if not holds(next.terrain) {
+      trail.record(step, next)
+      return true
+    }
+  }
+
+  false
+}
+
+// Tries the fewest octaves first, since a failure that one count hides may show again at another.
+fn drop_octaves(edit trail: Trail, holds: readonly fn(Terrain) -> Bool) -> Bool {
+  steps = List.filled_by(trail.specimen.source.octaves - 1, i => Step.keep_octaves(i + 1))
+  try_steps(edit trail, steps, holds)
+}
+
+fn narrow(edit trail: Trail, holds: readonly fn(Terrain) -> Bool) -> Bool {
+  try_steps(edit trail, trimmed(trail.specimen.source.window).map(Step.narrow), holds)
+}
+
+// Lists the windows that are left by cutting a strip off one side, from the widest strips down to
+// single rows and columns.
+fn trimmed(window: Window) -> List<Window> {
+  Window { x, y, width, height } = window
+  var windows = List<Window>(), cut = max(width, height) / 2
+  while cut > 0 {
+    if cut < width {
+      windows.push(Window { x, y, width: width - cut, height })
+      windows.push(Window { x: x + cut, y, width: width - cut, height })
+    }
+
+    if cut < height {
+      windows.push(Window { x, y, width, height: height - cut })
+      windows.push(Window { x, y: y + cut, width, height: height - cut })
+    }
+
+    cut /= 2
+  }
+
+  windows
+}
