@@ -2,23 +2,22 @@
 // the four take a shortcut that hydrology code often takes, and so have counterexamples.
 import ./terrain { Cell, Direction, Millimetres, Terrain, max_elevation }
 
-// Each property says that after pits are filled, every cell drains to the edge.
 pub type Property =
-  | raise_pits      // each pit is raised to its lowest neighbour, once
-  | two_sweeps      // Planchon and Darboux's fill, stopped after one sweep each way
-  | flood_downhill  // an exact fill, but water never crosses a flat
-  | flood           // an exact fill, which should always drain
+  | raise_pits      // every cell drains once each pit is raised to its lowest neighbour
+  | two_sweeps      // two sweeps of Planchon and Darboux's fill leave no water that could drain
+  | flood_downhill  // every cell drains after an exact fill, without crossing a flat
+  | flood           // every cell drains after an exact fill
 
 // Where water can go from a cell, among its eight neighbours.
 type Routing = downhill | downhill_or_level
 
-pub fn Property.holds(self, terrain: Terrain) -> Bool { @stranded_cells(terrain).is_empty() }
+pub fn Property.holds(self, terrain: Terrain) -> Bool { @faulty_cells(terrain).is_empty() }
 
 // Lists the cells that break the property, in reading order.
-pub fn Property.stranded_cells(self, terrain: Terrain) -> List<Cell> {
+pub fn Property.faulty_cells(self, terrain: Terrain) -> List<Cell> {
   match self {
     :raise_pits => stranded(raise_pits(terrain), :downhill_or_level)
-    :two_sweeps => stranded(sweep_twice(terrain), :downhill_or_level)
+    :two_sweeps => overfilled(terrain, sweep_twice(terrain))
     :flood_downhill => stranded(flood(terrain), :downhill)
     :flood => stranded(flood(terrain), :downhill_or_level)
   }
@@ -46,6 +45,12 @@ fn stranded(terrain: Terrain, routing: Routing) -> List<Cell> {
   }
 
   terrain.cells().filter(cell => not drains[cell.y][cell.x])
+}
+
+// Lists the cells that `filled` raises higher than they need to be to drain.
+fn overfilled(terrain: Terrain, filled: Terrain) -> List<Cell> {
+  exact = flood(terrain)
+  terrain.cells().filter(cell => filled.at(cell) > exact.at(cell))
 }
 
 // This misses any basin that's wider than one cell.

@@ -13,7 +13,7 @@ test "a filled pit is a flat" { expect broken_by("555/505/555") == [:flood_downh
 test "raising pits leaves a wider basin closed" {
   terrain = sketch("5555/5015/5555")
   expect raise_pits(terrain) == sketch("5555/5115/5555")
-  expect Property.raise_pits.stranded_cells(terrain) == [Cell { x: 1, y: 1 }, Cell { x: 2, y: 1 }]
+  expect Property.raise_pits.faulty_cells(terrain) == [Cell { x: 1, y: 1 }, Cell { x: 2, y: 1 }]
 }
 
 test "water leaves by a corner" { expect broken_by("5555/5215/5550") == [] }
@@ -22,7 +22,8 @@ test "water leaves by a corner" { expect broken_by("5555/5215/5550") == [] }
 const winding = "9999999/9111919/9191919/9191919/9191119/9099999"
 
 test "two sweeps don't reach the end of a winding valley" {
-  expect sweep_twice(sketch(winding)) != flood(sketch(winding))
+  faulty = Property.two_sweeps.faulty_cells(sketch(winding))
+  expect faulty.has(Cell { x: 5, y: 1 }) and not faulty.has(Cell { x: 1, y: 1 })
 }
 
 // Follows every way that water could go from one cell.
