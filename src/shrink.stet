@@ -1,7 +1,7 @@
 // Searches for a terrain that breaks a property, and shrinks it.
 import ./noise { Source, Window }
-import ./steps { Step, Trail, outcome }
-import ./terrain { Terrain }
+import ./steps { Flattening, Step, Trail, outcome }
+import ./terrain { Cell, Direction, Terrain }
 
 // The property fails on the generated terrain, and again after each step.
 pub spec fn fails_throughout(trail: Trail, holds: readonly fn(Terrain) -> Bool) -> Bool {
@@ -23,6 +23,10 @@ pub fn find(first: Source, tries: Size, holds: readonly fn(Terrain) -> Bool) -> 
 
     // A narrower window may need fewer octaves, so these take turns until neither helps.
     while drop_octaves(edit trail, holds) or narrow(edit trail, holds) {
+      invariant fails_throughout(trail, holds)
+    }
+
+    while flatten_cells(edit trail, holds) {
       invariant fails_throughout(trail, holds)
     }
 
@@ -77,4 +81,36 @@ fn trimmed(window: Window) -> List<Window> {
   }
 
   windows
+}
+
+// Tries to flatten each cell once, and returns whether any was.
+fn flatten_cells(edit trail: Trail, holds: readonly fn(Terrain) -> Bool) -> Bool {
+  claim if fails_throughout(old trail, holds) { fails_throughout(trail, holds) }
+
+  var has_changed = false
+  for cell in trail.specimen.terrain.cells() {
+    if try_steps(edit trail, flattenings(trail.specimen.terrain, cell), holds) {
+      has_changed = true
+    }
+  }
+
+  has_changed
+}
+
+// Lists the steps that give `cell` a height that's at least as common as its own, commonest first.
+// Each adds to the number of pairs of cells that are level with each other, so flattening ends.
+fn flattenings(terrain: Terrain, cell: Cell) -> List<Step> {
+  own = terrain.at(cell)
+  own_count = terrain.count(own)
+  var seen: List<Int> = [own], choices = List<(Int, Direction)>()
+  for toward in Direction.all {
+    model = cell.neighbour(toward)
+    if not terrain.has(model) or seen.has(terrain.at(model)) { continue }
+    seen.push(terrain.at(model))
+    count = terrain.count(terrain.at(model))
+    if count >= own_count { choices.push((count, toward)) }
+  }
+
+  choices.sort_by(((count, _)) => -count)
+  choices.map(((_, toward)) => Step.flatten(Flattening { cell, toward }))
 }

@@ -1,4 +1,5 @@
 import ./drainage { Property }
+import ./helpers { sketch }
 import ./steps { Specimen, replay }
 
 type Small = Int where 1 <= it <= 12
@@ -38,6 +39,27 @@ test "octaves that the failure needs are kept" {
   original = source(1).generate()
   trail = counterexample(source(1), terrain => terrain != original and terrain != rough)
   expect trail.steps == [:keep_octaves(3)]
+}
+
+fn levels(terrain: Terrain) -> Int { Set.of(terrain.rows.flat_map(row => row)).size }
+
+test "a basin that raising pits misses shrinks to two cells inside a level rim" {
+  // Seed 3's two cells touch at a corner, so they need a larger rim.
+  (seed, rim_size) = each((1, 10), (2, 10), (3, 14))
+  first = source(u64(seed), 5, 64, 64)
+  specimen = counterexample(first, terrain => Property.raise_pits.holds(terrain)).specimen
+  terrain = specimen.terrain
+  expect specimen.source.octaves == 1 and levels(terrain) == 2
+  expect terrain.count(terrain.at(Cell { x: 0, y: 0 })) == rim_size
+  expect terrain.cells().size == rim_size + 2
+}
+
+test "a cell is offered each commoner height once, and the commonest first" {
+  middle = Cell { x: 1, y: 1 }
+  toward = [Direction.south, Direction.north]
+  expect flattenings(sketch("122/353/444/444"), Cell { x: 1, y: 2 }) == []
+  expect flattenings(sketch("222/155/444/444"), middle)
+    == toward.map(way => Step.flatten(Flattening { cell: middle, toward: way }))
 }
 
 test "each step keeps the failure and grows nothing, and together they replay" (
