@@ -8,6 +8,9 @@ pub type Property =
   | flood_downhill  // every cell drains after an exact fill, without crossing a flat
   | flood           // every cell drains after an exact fill
 
+// The name as it's typed on the command line.
+pub fn Property.label(self) -> Text { @name.replace("_", "-") }
+
 // Where water can go from a cell, among its eight neighbours.
 type Routing = downhill | downhill_or_level
 

@@ -12,7 +12,7 @@ pub spec fn fails_throughout(trail: Trail, holds: readonly fn(Terrain) -> Bool) 
 
 // Tries `first` and then the seeds after it, and shrinks the first terrain that breaks the
 // property. Returns none if it holds for all of them.
-pub fn find(first: Source, tries: Size, holds: readonly fn(Terrain) -> Bool) -> Trail? {
+pub fn find(first: Source, tries: Int, holds: readonly fn(Terrain) -> Bool) -> Trail? {
   claim if result is some(trail) { fails_throughout(trail, holds) }
   claim if result is some(trail) { not holds(trail.specimen.terrain) }
 
