@@ -1,5 +1,6 @@
 // Routines that fill pits and route water, and the properties that put them to the test. Three of
 // the four take a shortcut that hydrology code often takes, and so have counterexamples.
+import json { Json }
 import ./terrain { Cell, Direction, Millimetres, Terrain, max_elevation }
 
 pub type Property =
@@ -7,6 +8,8 @@ pub type Property =
   | two_sweeps      // two sweeps of Planchon and Darboux's fill leave no water that could drain
   | flood_downhill  // every cell drains after an exact fill, without crossing a flat
   | flood           // every cell drains after an exact fill
+
+pub Property is Json { casing = :kebab }
 
 // The name as it's typed on the command line.
 pub fn Property.label(self) -> Text { @name.replace("_", "-") }

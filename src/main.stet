@@ -3,17 +3,19 @@ import cli
 import io
 import ./drainage { Property }
 import ./noise { Octaves, Source, Window }
+import ./saved
 import ./shrink
 import ./steps { Trail }
 import ./terrain { Side }
 
 // Finds noise terrains that break a drainage property, and shrinks them.
 type Command =
-  | find(Search)  // search for a counterexample, and print the smallest
+  | find(Search)  // search for a counterexample, and save the smallest
 
 type Tries = Int where it >= 1
 
 data Search {
+  out: cli.File?,                    // the folder to save in (counterexample by default)
   property: Property = :raise_pits,  // what to check
   seed: u64 = 1,                     // the first seed to try
   tries: Tries = 1000,               // how many seeds to try
@@ -23,16 +25,18 @@ data Search {
 }
 
 Command is cli.Cli
-Search is cli.Cli { property as "--property" }
+Search is cli.Cli { out as "-o --out DIR", property as "--property" }
 
 fn find(search: Search) -> u8 {
-  Search { property, seed, tries, width, height, octaves } = search
+  Search { property, seed, tries, width, height, octaves, .. } = search
   first = Source { seed, octaves, window: Window { width, height } }
   trail = shrink.find(first, tries, terrain => property.holds(terrain)) else {
     io.print_error("{property.label()} held for {tries.with_noun("terrain", "terrains")}.")
     return 1
   }
 
+  folder: Path = if search.out is some(named) { named.path() } else { "counterexample" }
+  saved.save(folder, property, trail)
   io.print_error(summary(property, trail))
   io.write_stdout(trail.specimen.terrain.grid_text())
   0

@@ -1,5 +1,7 @@
 // These tests run the real main on a simulated machine.
-import server/scenarios { CommandResult, run_command }
+import server/scenarios {
+  CommandResult, check_concurrent, read_file, read_file_bytes, run_command, write_file,
+}
 
 fn with_tool(scene: fn()) { scenarios.run(main, autostart: false, scene) }
 
@@ -42,4 +44,33 @@ test "an option that's out of range is refused" with scenarios {
     expect refused.exit_code == 2 and refused.stdout == ""
     expect refused.stderr.contains(option.cut(' ').0)
   })
+}
+
+test "find saves the grid, the picture and the steps" with scenarios {
+  (option, folder) = each(("", "counterexample"), ("--out cases/pit", "cases/pit"))
+  with_tool(() => {
+    expect run_command("find {option}").exit_code == 0
+    expect read_file("{folder}/grid.txt") == first_grid
+    expect read_file_bytes("{folder}/terrain.ppm")?.starts_with("P6\n480 640\n255\n") == true
+    expect read_file("{folder}/steps.json")?.contains(`"seed": 1,`) == true
+  })
+}
+
+test "nothing is saved if the property holds" with scenarios {
+  with_tool(() => {
+    expect run_command("find --property flood --tries 1").exit_code == 1
+    expect read_file("counterexample/grid.txt") is none
+  })
+}
+
+test "a folder that can't be made is an error" with scenarios {
+  with_tool(() => {
+    write_file("taken", "")
+    refused = run_command("find --out taken")
+    expect refused.exit_code == 2 and refused.stdout == "" and refused.stderr.contains("taken")
+  })
+}
+
+test "two searches that save in one folder don't mix their files" with scenarios {
+  with_tool(() => check_concurrent("find --seed 1 --width 16", "find --seed 2 --width 16"))
 }

@@ -1,4 +1,5 @@
 // Generates terrains from seeded noise. The same source always gives the same terrain.
+import json { Json }
 import extra/perlin
 import ./terrain { Cell, Millimetres, Side, Terrain, max_elevation, max_side }
 
@@ -9,7 +10,7 @@ const hill_spacing = 32.0
 pub type Octaves = Int where 1 <= it <= 32
 
 // A rectangle of a seed's endless landscape, whose north-west cell is (x, y).
-pub data Window { x: Size = 0, y: Size = 0, width: Side, height: Side }
+pub data Window is Json { x: Size = 0, y: Size = 0, width: Side, height: Side }
   where x + width <= max_side and y + height <= max_side, "is too far out"
 
 pub fn Window.contains(self, inner: Window) -> Bool {
@@ -19,7 +20,7 @@ pub fn Window.contains(self, inner: Window) -> Bool {
     and inner.y + inner.height <= @y + @height
 }
 
-pub data Source { seed: u64, octaves: Octaves, window: Window }
+pub data Source is Json { seed: u64, octaves: Octaves, window: Window }
 
 pub fn Source.generate(self) -> Terrain {
   claim result.width == @window.width and result.height == @window.height

@@ -1,4 +1,5 @@
 // The steps that shrink a terrain, and the record of them that lets it be made again.
+import json { Json }
 import ./flatten { can_flatten, flattened, has_no_new_basin, has_no_new_minimum, is_flattening }
 import ./noise { Octaves, Source, Window }
 import ./terrain { Cell, Direction, Terrain }
@@ -8,8 +9,10 @@ pub type Step =
   | narrow(Window)         // keep only this part of the landscape
   | flatten(Flattening)
 
+pub Step is Json { casing = :kebab }
+
 // The cell is counted from the corner of the narrowed terrain.
-pub data Flattening { cell: Cell, toward: Direction }
+pub data Flattening is Json { cell: Cell, toward: Direction }
 
 // A terrain on its way to being shrunk.
 pub type Specimen {

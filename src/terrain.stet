@@ -1,4 +1,5 @@
 // A rectangle of heights, and the ways to move around on it.
+import json { Json }
 
 // The noise can't be sampled much further out than this at its finest octave.
 pub const max_side = 10_000_000
@@ -9,7 +10,7 @@ pub const max_elevation = 10_000
 pub type Millimetres = Int where 0 <= it <= max_elevation
 
 // x counts columns from the west, and y counts rows from the north.
-pub data Cell { x: Int, y: Int }
+pub data Cell is Json { x: Int, y: Int }
 
 pub table Direction | dx: Int | dy: Int {
   north             | 0       | -1
@@ -21,6 +22,8 @@ pub table Direction | dx: Int | dy: Int {
   south_west        | -1      | 1
   north_west        | -1      | -1
 }
+
+pub Direction is Json { casing = :kebab }
 
 // The result may be off the terrain.
 pub fn Cell.neighbour(self, direction: Direction) -> Cell {
