@@ -10,7 +10,8 @@ import ./terrain { Side }
 
 // Finds noise terrains that break a drainage property, and shrinks them.
 type Command =
-  | find(Search)  // search for a counterexample, and save the smallest
+  | find(Search)             // search for a counterexample, and save the smallest
+  | replay(steps: cli.File)  // make a saved terrain again from its steps.json, and print it
 
 type Tries = Int where it >= 1
 
@@ -43,9 +44,9 @@ fn find(search: Search) -> u8 {
 }
 
 fn summary(property: Property, trail: Trail) -> Text {
-  steps = trail.steps.size.with_noun("step", "steps")
+  step_count = trail.steps.size.with_noun("step", "steps")
   "Seed {trail.start.seed} breaks {property.label()} with {extent(trail.start)}.\n"
-    + "Shrunk in {steps} to {extent(trail.specimen.source)}."
+    + "Shrunk in {step_count} to {extent(trail.specimen.source)}."
 }
 
 fn extent(source: Source) -> Text {
@@ -53,10 +54,21 @@ fn extent(source: Source) -> Text {
   "{source.window.width} x {source.window.height} cells and {octaves}"
 }
 
+fn replay(steps_file: Path) -> u8 {
+  recipe = saved.Recipe.parse(io.read(steps_file))
+  property = recipe.property
+  terrain = steps.replay(recipe.start, recipe.steps).terrain
+  verdict = if property.holds(terrain) { "doesn't break" } else { "breaks" }
+  io.print_error("This terrain {verdict} {property.label()}.")
+  io.write_stdout(terrain.grid_text())
+  0
+}
+
 fn main() -> u8 {
   command = cli.read<Command>("shrink-terrain") catch e { return cli.report(e) }
   match command {
     :find(search) => find(search)
+    :replay(file) => replay(file.path())
   } catch e {
     io.report(2, "shrink-terrain: {e}")
   }

@@ -74,3 +74,62 @@ test "a folder that can't be made is an error" with scenarios {
 test "two searches that save in one folder don't mix their files" with scenarios {
   with_tool(() => check_concurrent("find --seed 1 --width 16", "find --seed 2 --width 16"))
 }
+
+test "replay prints the saved grid" with scenarios {
+  with_tool(() => {
+    expect run_command("find").exit_code == 0
+    expect run_command("replay counterexample/steps.json")
+      == CommandResult { stdout: first_grid, stderr: "This terrain breaks raise-pits.\n" }
+  })
+}
+
+fn replay_text(contents: Str) -> CommandResult {
+  write_file("steps.json", contents)
+  run_command("replay steps.json")
+}
+
+fn recipe(steps: Str, window: Str = `{"width":3,"height":2}`) -> Text {
+  `{"property":"flood","start":{"seed":1,"octaves":5,"window":` + "{window}},\"steps\":[{steps}]}"
+}
+
+test "replay says when the property holds" with scenarios {
+  with_tool(() => {
+    expect replay_text(recipe(`{"flatten":{"cell":{"x":2,"y":0},"toward":"south-west"}}`))
+      == CommandResult {
+        stdout: "1735 2117 1833\n2010 1833 2152\n",
+        stderr: "This terrain doesn't break flood.\n",
+      }
+  })
+}
+
+test "replay refuses a step that breaks a rule" with scenarios {
+  step = each(
+    `{"keep-octaves":6}`,
+    `{"narrow":{"width":4,"height":2}}`,
+    `{"flatten":{"cell":{"x":0,"y":0},"toward":"east"}}`,
+    `{"flatten":{"cell":{"x":9223372036854775807,"y":0},"toward":"east"}}`,
+  )
+  with_tool(() => {
+    expect replay_text(recipe(step)) == CommandResult {
+      exit_code: 2,
+      stderr: "shrink-terrain: step 1 isn't allowed on the terrain before it\n",
+    }
+  })
+}
+
+test "replay refuses a file that's damaged or missing" with scenarios {
+  contents = each(
+    "",
+    recipe("").first_bytes(40),
+    recipe(`{"melt":1}`),
+    recipe(`{"keep-octaves":0}`),
+    recipe("", window: `{"width":0,"height":2}`),
+    recipe("", window: `{"x":10000000,"width":1,"height":2}`),
+  )
+  with_tool(() => {
+    for refused in [replay_text(contents), run_command("replay missing.json")] {
+      expect refused.exit_code == 2 and refused.stdout == ""
+      expect refused.stderr.starts_with("shrink-terrain: ")
+    }
+  })
+}

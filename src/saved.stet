@@ -4,16 +4,24 @@ import json { Json }
 import ./drainage { Property }
 import ./noise { Source }
 import ./picture
-import ./steps { Step, Trail }
+import ./steps { Step, Trail, outcome }
 
 // All that's needed to make a counterexample again.
 pub data Recipe { property: Property, start: Source, steps: List<Step> }
 
 pub Recipe is Json { is_saved = true }
 
-pub fn steps_file(property: Property, trail: Trail) -> Text {
-  json.pretty(json.encode(Recipe { property, start: trail.start, steps: trail.steps })) + "\n"
+pub fn Recipe.of(property: Property, trail: Trail) -> Recipe {
+  claim result.property == property and outcome(result.start, result.steps) == trail.specimen
+
+  Recipe { property, start: trail.start, steps: trail.steps }
 }
+
+pub fn Recipe.file_text(self) -> Text { json.pretty(json.encode(self)) + "\n" }
+
+pub fn Recipe.parse(contents: [u8]) -> Recipe { json.decode_saved<Recipe>(contents) }
+
+pub proof fn recipe_reads_back(recipe: Recipe) { claim Recipe.parse(recipe.file_text()) == recipe }
 
 pub fn save(folder: Path, property: Property, trail: Trail) {
   terrain = trail.specimen.terrain
@@ -26,5 +34,5 @@ pub fn save(folder: Path, property: Property, trail: Trail) {
   io.remove("{folder}/steps.json")
   io.save("{folder}/grid.txt", terrain.grid_text())
   io.save("{folder}/terrain.ppm", ppm)
-  io.save("{folder}/steps.json", steps_file(property, trail))
+  io.save("{folder}/steps.json", Recipe.of(property, trail).file_text())
 }

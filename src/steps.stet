@@ -95,6 +95,10 @@ pub fn Trail.record(edit self, step: Step, take next: Specimen) {
 // Steps are numbered from 1.
 pub data ForbiddenStep { number: Int }
 
+pub ForbiddenStep is Shown {
+  fn text(self) -> LogLine { "step {@number} isn't allowed on the terrain before it" }
+}
+
 pub fn replay(start: Source, steps: [Step]) -> Specimen {
   claim succeeds == (outcome(start, steps) is not none)
   claim if succeeds { result == outcome(start, steps) }

@@ -20,6 +20,14 @@ expect_text() {
 
 expect_exit 0 "$PROGRAM" find
 printf '532 532 532\n532 486 532\n532 486 532\n532 532 532\n' | diff - out
+diff out counterexample/grid.txt
+
+for property in raise-pits two-sweeps flood-downhill; do
+  expect_exit 0 "$PROGRAM" find --property $property --seed 7 --out $property
+  expect_exit 0 "$PROGRAM" replay $property/steps.json
+  diff out $property/grid.txt
+  expect_text err "breaks $property"
+done
 
 expect_exit 1 "$PROGRAM" find --property flood
 expect_text err 'flood held for 1,000 terrains'
