@@ -133,3 +133,19 @@ test "replay refuses a file that's damaged or missing" with scenarios {
     }
   })
 }
+
+test "however a save is cut short, saved steps replay to the grid beside them" with scenarios {
+  set_time_limit(120s)
+  with_tool(() => {
+    expect run_command("find --seed 1 --width 16 --height 16").exit_code == 0
+    earlier = read_file("counterexample/grid.txt")
+    second = simulate(() => run_command("find --seed 2 --width 16 --height 16"))
+
+    grid = read_file("counterexample/grid.txt")
+    has_steps = read_file("counterexample/steps.json") is not none
+    if second.exit_code == 0 { expect has_steps and grid != earlier }
+    if has_steps {
+      expect run_command("replay counterexample/steps.json").stdout == grid
+    }
+  })
+}
