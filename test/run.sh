@@ -29,6 +29,12 @@ for property in raise-pits two-sweeps flood-downhill; do
   expect_text err "breaks $property"
 done
 
+# Four million cells still shrink to a handful, and replay.
+expect_exit 0 "$PROGRAM" find --width 2000 --height 2000 --out large
+expect_text err '3 x 4 cells and 1 octave'
+expect_exit 0 "$PROGRAM" replay large/steps.json
+diff out large/grid.txt
+
 expect_exit 1 "$PROGRAM" find --property flood
 expect_text err 'flood held for 1,000 terrains'
 
