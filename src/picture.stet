@@ -7,7 +7,7 @@ const picture_size = 640
 
 // The share of the way between two cells' middles that's drawn as a slope. The rest stays level,
 // so that each cell can be told from the next.
-const slope_width = 0.4
+const slope_width = 0.24
 
 // Red, green and blue, from 0 to 255.
 type Colour = Vec3<F64>
