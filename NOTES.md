@@ -6,7 +6,7 @@
   would let a basin with a flat floor appear, so rule 1 covers those separately. A floor that's
   already there may grow wider.
 - **Setting a cell to a neighbour's height can make a basin,** though SPEC.md reads as if it never
-  does: raising a cell can dam the cell that drained through it. Such a step is refused.
+  does: raising a cell can dam the cell that drained through it. So cells are only lowered.
 - **Which terrain is "the original" whose basins may not be added to?** Here it's the one that
   flattening starts from. Dropping an octave changes every height, and so moves the basins.
 

@@ -1,7 +1,5 @@
-// Sets a cell to a neighbour's height, unless that could make a basin.
-//
-// Lowering a cell is always safe, since it then drains wherever that neighbour does. Raising one
-// can dam the neighbours that drained through it, so each of those needs another way down.
+// Brings a cell down to a neighbour's height. It then drains wherever that neighbour does, so no
+// basin appears. A cell is never raised, since that could dam the cells that drain through it.
 import ./terrain { Cell, Direction, Terrain }
 
 part proofs/flatten
@@ -66,28 +64,16 @@ pub spec fn is_flattening(before: Terrain, after: Terrain, cell: Cell, model: Ce
 
 // Says whether `cell` can take the height of its neighbour in the direction `toward`.
 pub fn can_flatten(terrain: Terrain, cell: Cell, toward: Direction) -> Bool {
-  if not terrain.has(cell) or not terrain.has(cell.neighbour(toward)) { return false }
-  from = terrain.at(cell)
-  to = terrain.at(cell.neighbour(toward))
-  Direction.all.all(direction => {
-    other = cell.neighbour(direction)
-    is_dammed = terrain.has(other) and from <= terrain.at(other) < to
-    not is_dammed or has_another_way_down(terrain, other, cell)
-  })
-}
-
-fn has_another_way_down(terrain: Terrain, cell: Cell, dam: Cell) -> Bool {
-  Direction.all.any(direction => {
-    other = cell.neighbour(direction)
-    other != dam and terrain.has(other) and terrain.at(other) < terrain.at(cell)
-  })
+  terrain.has(cell)
+    and terrain.has(cell.neighbour(toward))
+    and terrain.at(cell.neighbour(toward)) < terrain.at(cell)
 }
 
 pub fn flattened(terrain: Terrain, cell: Cell, toward: Direction) -> Terrain {
   proved require can_flatten(terrain, cell, toward)
 
   claim is_flattening(terrain, result, cell, cell.neighbour(toward))
-  claim has_no_new_minimum(terrain, result) by { keeps_minima(terrain, result, cell, toward) }
+  claim has_no_new_minimum(terrain, result)
   claim has_no_new_basin(terrain, result) by { keeps_basins(terrain, result, cell, toward) }
 
   var after = copy terrain

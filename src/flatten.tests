@@ -4,19 +4,16 @@ const middle = Cell { x: 1, y: 1 }
 
 test "a cell takes its neighbour's height" {
   expect flattened(sketch("123/456/789"), middle, :north_east) == sketch("123/436/789")
-  expect flattened(sketch("123/456/789"), middle, :south) == sketch("123/486/789")
+  expect flattened(sketch("123/456/789"), middle, :west) == sketch("123/446/789")
 }
 
-test "a pit can be filled" { expect can_flatten(sketch("555/505/555"), middle, :north) }
-
-test "a cell that a neighbour drains through can't be raised above it" {
-  expect not can_flatten(sketch("9999/0129/9999"), middle, :north)
-  expect can_flatten(sketch("9999/0129/9999"), middle, :east)
-  expect can_flatten(sketch("9999/0120/9999"), middle, :north)
+test "a cell can only take the height of a lower neighbour" {
+  allowed = Direction.all.filter(toward => can_flatten(sketch("153/456/789"), middle, toward))
+  expect allowed == [:west, :north_east, :north_west]
 }
 
-test "a flat can't be dammed, though that would leave no single low cell" {
-  expect not can_flatten(sketch("99999/01119/99999"), middle, :north)
+test "a cell that others drain through can't dam them" {
+  expect not can_flatten(sketch(each("9999/0129/9999", "99999/01119/99999")), middle, :north)
 }
 
 test "the cell and its neighbour have to be on the terrain" {

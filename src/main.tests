@@ -5,7 +5,7 @@ import server/scenarios {
 
 fn with_tool(scene: fn()) { scenarios.run(main, autostart: false, scene) }
 
-const first_grid = "532 532 532\n532 486 532\n532 486 532\n532 532 532\n"
+const first_grid = "499 499 499\n499 450 499\n499 450 499\n499 499 499\n"
 
 test "find prints the smallest terrain, and says how it got there" with scenarios {
   with_tool(() => {

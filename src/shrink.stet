@@ -1,4 +1,5 @@
 // Searches for a terrain that breaks a property, and shrinks it.
+import ./flatten { can_flatten }
 import ./noise { Source, Window }
 import ./steps { Flattening, Step, Trail, outcome }
 import ./terrain { Cell, Direction, Terrain }
@@ -97,20 +98,11 @@ fn flatten_cells(edit trail: Trail, holds: readonly fn(Terrain) -> Bool) -> Bool
   has_changed
 }
 
-// Lists the steps that give `cell` a height that's at least as common as its own, commonest first.
-// Each adds to the number of pairs of cells that are level with each other, so flattening ends.
+// Lists a step for each lower height around `cell`, lowest first. Heights only fall, so flattening
+// ends, and it leaves just the high ground that the failure needs.
 fn flattenings(terrain: Terrain, cell: Cell) -> List<Step> {
-  own = terrain.at(cell)
-  own_count = terrain.count(own)
-  var seen: List<Int> = [own], choices = List<(Int, Direction)>()
-  for toward in Direction.all {
-    model = cell.neighbour(toward)
-    if not terrain.has(model) or seen.has(terrain.at(model)) { continue }
-    seen.push(terrain.at(model))
-    count = terrain.count(terrain.at(model))
-    if count >= own_count { choices.push((count, toward)) }
-  }
-
-  choices.sort_by(((count, _)) => -count)
-  choices.map(((_, toward)) => Step.flatten(Flattening { cell, toward }))
+  var downhill = Direction.all.filter(toward => can_flatten(terrain, cell, toward))
+  downhill.sort_by(toward => terrain.at(cell.neighbour(toward)))
+  downhill.dedup_by(toward => terrain.at(cell.neighbour(toward)))
+  downhill.map(toward => Step.flatten(Flattening { cell, toward }))
 }

@@ -43,23 +43,26 @@ test "octaves that the failure needs are kept" {
 
 fn levels(terrain: Terrain) -> Int { Set.of(terrain.rows.flat_map(row => row)).size }
 
-test "a basin that raising pits misses shrinks to two cells inside a level rim" {
-  // Seed 3's two cells touch at a corner, so they need a larger rim.
-  (seed, rim_size) = each((1, 10), (2, 10), (3, 14))
-  first = source(u64(seed), 5, 64, 64)
-  specimen = counterexample(first, terrain => Property.raise_pits.holds(terrain)).specimen
-  terrain = specimen.terrain
-  expect specimen.source.octaves == 1 and levels(terrain) == 2
-  expect terrain.count(terrain.at(Cell { x: 0, y: 0 })) == rim_size
-  expect terrain.cells().size == rim_size + 2
+test "cells that the failure doesn't need end up level" (seed: u64) {
+  trail = counterexample(source(seed), terrain => terrain.width < 6 or terrain.height < 5)
+  expect levels(trail.specimen.terrain) == 1
 }
 
-test "a cell is offered each commoner height once, and the commonest first" {
+test "a basin that raising pits misses shrinks to a small floor inside a level rim" {
+  // Seed 3's two lowest cells touch at a corner, so its window stays larger.
+  (seed, size, rim_size) = each((1, 12, 10), (2, 12, 10), (3, 16, 12))
+  first = source(u64(seed), 5, 64, 64)
+  specimen = counterexample(first, terrain => Property.raise_pits.holds(terrain)).specimen
+  heights = specimen.terrain.rows.flat_map(row => row)
+  expect specimen.source.octaves == 1 and levels(specimen.terrain) == 2
+  expect heights.size == size and heights.count(each => each == heights.max()) == rim_size
+  expect Property.raise_pits.faulty_cells(specimen.terrain).size == size - rim_size
+}
+
+test "a cell is offered each lower height once, and the lowest first" {
   middle = Cell { x: 1, y: 1 }
-  toward = [Direction.south, Direction.north]
-  expect flattenings(sketch("122/353/444/444"), Cell { x: 1, y: 2 }) == []
-  expect flattenings(sketch("222/155/444/444"), middle)
-    == toward.map(way => Step.flatten(Flattening { cell: middle, toward: way }))
+  expect flattenings(sketch("444/559/222"), middle)
+    == [Direction.south, :north].map(toward => Step.flatten(Flattening { cell: middle, toward }))
 }
 
 test "each step keeps the failure and grows nothing, and together they replay" (
@@ -80,6 +83,15 @@ test "each step keeps the failure and grows nothing, and together they replay" (
     expect after.terrain.width <= before.terrain.width
     expect after.terrain.height <= before.terrain.height
     before = after
+  }
+
+  // No further flattening would keep the failure.
+  for cell in before.terrain.cells() {
+    for toward in Direction.all {
+      if before.after(:flatten(Flattening { cell, toward })) is some(further) {
+        expect property.holds(further.terrain)
+      }
+    }
   }
 
   expect replay(trail.start, trail.steps) == trail.specimen

@@ -1,6 +1,6 @@
 const start = Source { seed: 1, octaves: 4, window: Window { x: 2, y: 2, width: 8, height: 6 } }
 const inner = Window { x: 3, y: 4, width: 3, height: 2 }
-const flatten_corner = Step.flatten(Flattening { cell: Cell { x: 0, y: 0 }, toward: :south })
+const flatten_top = Step.flatten(Flattening { cell: Cell { x: 1, y: 0 }, toward: :west })
 
 test "no steps give the seed's own terrain" { expect replay(start, []).terrain == start.generate() }
 
@@ -8,8 +8,8 @@ test "steps drop octaves, narrow the window and flatten a cell" {
   var expected = Source { seed: 1, octaves: 2, window: inner }.generate()
   expect replay(start, [:keep_octaves(2), :narrow(inner)]).terrain == expected
 
-  expected.set(Cell { x: 0, y: 0 }, expected.at(Cell { x: 0, y: 1 }))
-  expect replay(start, [:narrow(inner), :keep_octaves(2), flatten_corner]).terrain == expected
+  expected.set(Cell { x: 1, y: 0 }, expected.at(Cell { x: 0, y: 0 }))
+  expect replay(start, [:narrow(inner), :keep_octaves(2), flatten_top]).terrain == expected
 }
 
 test "octaves can't come back" {
@@ -30,7 +30,7 @@ test "the window can't grow or slide" {
 
 test "flattening comes last" {
   step = each(Step.keep_octaves(1), Step.narrow(inner))
-  expect replay(start, [flatten_corner, step]) fails ForbiddenStep { number: 2 }
+  expect replay(start, [flatten_top, step]) fails ForbiddenStep { number: 2 }
 }
 
 test "a cell that's off the terrain can't be flattened" {

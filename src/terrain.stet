@@ -81,10 +81,6 @@ pub fn Terrain.cells(self) -> List<Cell> {
   List.filled_by(@width * @height, i => Cell { x: i % @width, y: i / @width })
 }
 
-pub fn Terrain.count(self, elevation: Millimetres) -> Int {
-  @rows.sum(row => row.count(each => each == elevation))
-}
-
 // Writes a line for each row, from the north, with its heights lined up in columns.
 pub fn Terrain.grid_text(self) -> Text {
   var column_width = 0, text = ""

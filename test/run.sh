@@ -19,7 +19,7 @@ expect_text() {
 }
 
 expect_exit 0 "$PROGRAM" find
-printf '532 532 532\n532 486 532\n532 486 532\n532 532 532\n' | diff - out
+printf '499 499 499\n499 450 499\n499 450 499\n499 499 499\n' | diff - out
 diff out counterexample/grid.txt
 
 for property in raise-pits two-sweeps flood-downhill; do
