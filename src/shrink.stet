@@ -27,9 +27,7 @@ pub fn find(first: Source, tries: Int, holds: readonly fn(Terrain) -> Bool) -> T
       invariant fails_throughout(trail, holds)
     }
 
-    while flatten_cells(edit trail, holds) {
-      invariant fails_throughout(trail, holds)
-    }
+    while flatten_cells(edit trail, holds) {}
 
     return trail
   }

@@ -30,7 +30,7 @@ proof fn holds_an_earlier_floor(
   if floor.cells.has(cell) {
     // The cell has come down to join a floor beside it.
     rest = Floor { cells: floor.cells.filter(other => other != cell), level: floor.level }
-    prove rest.cells.has(cell.neighbour(toward))
+    prove rest.cells.has(cell.neighbour(toward))  // So the rest isn't empty.
     prove is_floor(before, rest) and is_within(rest, floor)
   } else {
     // The floor was there already, with a rim that was at least as high.
