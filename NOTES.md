@@ -9,6 +9,8 @@
   does: raising a cell can dam the cell that drained through it. So cells are only lowered.
 - **Which terrain is "the original" whose basins may not be added to?** Here it's the one that
   flattening starts from. Dropping an octave changes every height, and so moves the basins.
+- **May the window narrow again after flattening?** SPEC.md puts narrowing first, so it doesn't.
+  That could make some results much smaller, such as those of `two-sweeps`.
 
 ## Rules that must always hold
 1. Flattening never makes a basin. Each local minimum afterwards was one before, and each basin's
@@ -18,3 +20,20 @@
 4. No step raises the octave count, the width or the height.
 5. Replaying the saved steps from the seed gives the saved grid exactly.
 6. Checking a property never changes the terrain.
+
+## Other rules
+- "Smallest" means that no step that the shrinker tries keeps the failure. Another seed may give a
+  smaller terrain.
+- Seeds are tried in order from `--seed`, which is 1 unless it's given, so a search always repeats.
+  The seed after the largest is 0.
+- Heights are from 0 to 10,000 mm. The noise allows 32 octaves and 10,000,000 cells a side. The
+  number of cells is limited only by memory.
+- The finest octaves are the ones that are dropped.
+- In `steps.json`, a window is placed in the seed's whole landscape, and a flattened cell is counted
+  from the north-west corner of the narrowed grid, from 0.
+- `find` replaces the three files of an earlier result, and leaves them alone if it finds nothing.
+  An interrupted save may leave no `steps.json`, but never one that belongs to another grid.
+- `replay` refuses a step that adds octaves, leaves the window, doesn't lower its cell, or changes
+  the octaves or the window after a flattening. It says whether the terrain breaks the property, and
+  exits with 0 either way.
+- The picture's tints and slopes are stretched to fit each terrain, so two can't be compared.
