@@ -8,9 +8,14 @@ pub spec fn touches(a: Cell, b: Cell) -> Bool {
   a != b and -1 <= a.x - b.x <= 1 and -1 <= a.y - b.y <= 1
 }
 
+// This counts out the cells around, since a trial run of a claim only samples an `every` over all
+// Cells. It could then miss a lower neighbour, and report a true claim as false.
 pub spec fn is_local_minimum(terrain: Terrain, cell: Cell) -> Bool {
-  terrain.has(cell) and every other: Cell {
-    if terrain.has(other) and touches(cell, other) { terrain.at(other) > terrain.at(cell) }
+  terrain.has(cell) and every x in cell.x - 1..=cell.x + 1 {
+    every y in cell.y - 1..=cell.y + 1 {
+      other = Cell { x, y }
+      if terrain.has(other) and other != cell { terrain.at(other) > terrain.at(cell) }
+    }
   }
 }
 

@@ -1,6 +1,9 @@
 // The steps that shrink a terrain, and the record of them that lets it be made again.
 import json { Json }
-import ./flatten { can_flatten, flattened, has_no_new_basin, has_no_new_minimum, is_flattening }
+import ./flatten {
+  can_flatten, flattened, has_no_new_basin, has_no_new_minimum, is_flattening,
+  no_new_basin_carries_over,
+}
 import ./noise { Octaves, Source, Window }
 import ./terrain { Cell, Direction, Terrain }
 
@@ -21,10 +24,18 @@ pub type Specimen {
   pub readonly is_flattened: Bool,
 }
   claim @terrain.width == @source.window.width and @terrain.height == @source.window.height
+  // Flattening starts from the source's own terrain. However many cells have been flattened since,
+  // there's no local minimum or basin that it lacked.
+  claim @is_flattened or @source.ground() == @terrain
+  claim @source.ground() is some(original)
+    and has_no_new_minimum(original, @terrain)
+    and has_no_new_basin(original, @terrain)
 
 pub Specimen is Equal
 
 pub fn Specimen.new(source: Source) -> Specimen {
+  claim result.source == source and not result.is_flattened
+
   Specimen { source, terrain: source.generate(), is_flattened: false }
 }
 
@@ -41,6 +52,12 @@ pub fn Specimen.after(self, step: Step) -> Specimen? {
     is_flattening(@terrain, next.terrain, move.cell, move.cell.neighbour(move.toward))
       and has_no_new_minimum(@terrain, next.terrain)
       and has_no_new_basin(@terrain, next.terrain)
+  }
+
+  // Once a cell is flattened, the source stays as it is, and so does the terrain that it's held to.
+  claim if result is some(next) {
+    next.is_flattened == (step is :flatten(_))
+      and if @is_flattened or next.is_flattened { next.is_flattened and next.source == @source }
   }
 
   // Generating the terrain again would undo any flattening, so those steps have to come first.
@@ -64,6 +81,28 @@ pub fn Specimen.after(self, step: Step) -> Specimen? {
 pub spec fn outcome(start: Source, steps: [Step]) -> Specimen? {
   last = steps.last() else return generated(start)
   (try outcome(start, steps[..steps.size - 1])).after(last)
+}
+
+// The terrain that the steps end with has no local minimum or basin that was lacking before any
+// one of their flattenings, and so before the first.
+pub proof fn flattening_adds_no_basin(start: Source, steps: [Step], count: Size) {
+  require count < steps.size and steps[count] is :flatten(_)
+  claim if outcome(start, steps) is some(last) {
+    last.is_flattened
+      and outcome(start, steps[..count]) is some(original)
+      and has_no_new_minimum(original.terrain, last.terrain)
+      and has_no_new_basin(original.terrain, last.terrain)
+  }
+
+  if count < steps.size - 1 {
+    earlier = steps[..steps.size - 1]
+    flattening_adds_no_basin(start, earlier, count)
+    if outcome(start, steps[..count]) is some(original)
+        and outcome(start, earlier) is some(previous)
+        and outcome(start, steps) is some(last) {
+      no_new_basin_carries_over(original.terrain, previous.terrain, last.terrain)
+    }
+  }
 }
 
 // The result is optional so that a proof can read a call that panics as none.
