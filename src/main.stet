@@ -28,7 +28,37 @@ data Search {
 Command is cli.Cli
 Search is cli.Cli { out as "-o --out DIR", property as "--property" }
 
+// The first terrain that the options ask for.
+spec fn requested(search: Search) -> Source {
+  window = Window { x: 0, y: 0, width: search.width, height: search.height }
+  Source { seed: search.seed, octaves: search.octaves, window }
+}
+
 fn find(search: Search) -> u8 {
+  // What's saved was shrunk from the first terrain that breaks the chosen property, and breaks it.
+  claim before saved.save(_, named, trail) {
+    named == search.property
+      and shrink.is_first_failure(
+        trail.start,
+        requested(search),
+        search.tries,
+        terrain => named.holds(terrain),
+      )
+      and not named.holds(trail.specimen.terrain)
+  }
+
+  // It only ends without saving if the property held for every seed, and then it exits with 1.
+  claim if succeeds and result == 0 { saved.save returned _ }
+  claim if succeeds and result != 0 {
+    result == 1
+      and saved.save never called
+      and shrink.holds_for_seeds(
+        requested(search),
+        search.tries,
+        terrain => search.property.holds(terrain),
+      )
+  }
+
   Search { property, seed, tries, width, height, octaves, .. } = search
   first = Source { seed, octaves, window: Window { width, height } }
   trail = shrink.find(first, tries, terrain => property.holds(terrain)) else {

@@ -27,6 +27,17 @@ test "the options choose the property and the terrains" with scenarios {
   })
 }
 
+test "the search goes on past seeds that hold, and from the largest to 0" with scenarios {
+  // These are the largest seed, and then 0 to 9.
+  search = "find --seed 18446744073709551615 --width 4 --height 4"
+  with_tool(() => {
+    expect run_command("{search} --tries 10")
+      == CommandResult { exit_code: 1, stderr: "raise-pits held for 10 terrains.\n" }
+    expect run_command("{search} --tries 11").stderr
+      .starts_with("Seed 9 breaks raise-pits with 4 x 4 cells and 5 octaves.")
+  })
+}
+
 test "find exits with 1 if the property holds" with scenarios {
   with_tool(() => {
     expect run_command("find --property flood --tries 3")
@@ -60,6 +71,19 @@ test "nothing is saved if the property holds" with scenarios {
   with_tool(() => {
     expect run_command("find --property flood --tries 1").exit_code == 1
     expect read_file("counterexample/grid.txt") is none
+  })
+}
+
+fn saved_files() -> List<List<u8>?> {
+  ["grid.txt", "terrain.ppm", "steps.json"].map(name => read_file_bytes("counterexample/{name}"))
+}
+
+test "an earlier result is left alone if the property holds" with scenarios {
+  with_tool(() => {
+    expect run_command("find --width 16 --height 16").exit_code == 0
+    earlier = saved_files()
+    expect run_command("find --property flood --tries 1").exit_code == 1
+    expect saved_files() == earlier and earlier.all(file => file is not none)
   })
 }
 

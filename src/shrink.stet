@@ -11,28 +11,65 @@ pub spec fn fails_throughout(trail: Trail, holds: readonly fn(Terrain) -> Bool) 
   }
 }
 
+// `first`, with the seed that's `offset` further on. The seed after the largest is 0.
+pub spec fn candidate(first: Source, offset: Int) -> Source {
+  Source { ..first, seed: u64((first.seed + offset).floor_mod(1 << 64)) }
+}
+
+// The property holds on the terrains of `count` seeds in a row, starting with `first`.
+pub spec fn holds_for_seeds(
+  first: Source,
+  count: Int,
+  holds: readonly fn(Terrain) -> Bool,
+) -> Bool {
+  every offset in 0..count {
+    candidate(first, offset).ground() is some(terrain) and holds(terrain)
+  }
+}
+
+// `found` is the first of those seeds whose terrain breaks the property.
+pub spec fn is_first_failure(
+  found: Source,
+  first: Source,
+  count: Int,
+  holds: readonly fn(Terrain) -> Bool,
+) -> Bool {
+  found.ground() is some(terrain) and not holds(terrain) and any offset in 0..count {
+    found == candidate(first, offset) and holds_for_seeds(first, offset, holds)
+  }
+}
+
 // Tries `first` and then the seeds after it, and shrinks the first terrain that breaks the
 // property. Returns none if it holds for all of them.
 pub fn find(first: Source, tries: Int, holds: readonly fn(Terrain) -> Bool) -> Trail? {
+  claim if result is none { holds_for_seeds(first, tries, holds) }
+  claim if result is some(trail) { is_first_failure(trail.start, first, tries, holds) }
   claim if result is some(trail) { fails_throughout(trail, holds) }
   claim if result is some(trail) { not holds(trail.specimen.terrain) }
 
   for offset in 0..tries {
+    invariant holds_for_seeds(first, offset, holds)
+
     // The seed after the largest is 0.
     var trail = Trail(Source { ..first, seed: first.seed +% u64(offset) })
     if holds(trail.specimen.terrain) { continue }
-
-    // A narrower window may need fewer octaves, so these take turns until neither helps.
-    while drop_octaves(edit trail, holds) or narrow(edit trail, holds) {
-      invariant fails_throughout(trail, holds)
-    }
-
-    while flatten_cells(edit trail, holds) {}
-
+    shrink(edit trail, holds)
     return trail
   }
 
   none
+}
+
+fn shrink(edit trail: Trail, holds: readonly fn(Terrain) -> Bool) {
+  claim trail.start == old trail.start
+  claim if fails_throughout(old trail, holds) { fails_throughout(trail, holds) }
+
+  // A narrower window may need fewer octaves, so these take turns until neither helps.
+  while drop_octaves(edit trail, holds) or narrow(edit trail, holds) {
+    invariant if fails_throughout(old trail, holds) { fails_throughout(trail, holds) }
+  }
+
+  while flatten_cells(edit trail, holds) {}
 }
 
 // Keeps the first of these steps that's allowed and leaves the property failing, if there is one.
