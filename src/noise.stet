@@ -13,6 +13,10 @@ pub type Octaves = Int where 1 <= it <= 32
 pub data Window is Json { x: Size = 0, y: Size = 0, width: Side, height: Side }
   where x + width <= max_side and y + height <= max_side, "is too far out"
 
+pub spec fn Window.covers(self, x: Int, y: Int) -> Bool {
+  @x <= x < @x + @width and @y <= y < @y + @height
+}
+
 pub fn Window.contains(self, inner: Window) -> Bool {
   @x <= inner.x
     and inner.x + inner.width <= @x + @width

@@ -45,8 +45,23 @@ pub spec fn is_no_larger(after: Specimen, before: Specimen) -> Bool {
     and after.terrain.height <= before.terrain.height
 }
 
+// Octaves can't come back, the window can't leave its ground, and a cell can only be lowered.
+pub spec fn is_allowed(step: Step, specimen: Specimen) -> Bool {
+  Specimen { source, terrain, is_flattened } = specimen
+  match step {
+    :keep_octaves(octaves) => not is_flattened and octaves <= source.octaves
+    :narrow(Window { x, y, width, height }) => not is_flattened
+      and source.window.covers(x, y)
+      and source.window.covers(x + width - 1, y + height - 1)
+    :flatten(Flattening { cell, toward }) => terrain.has(cell)
+      and terrain.has(cell.neighbour(toward))
+      and terrain.at(cell.neighbour(toward)) < terrain.at(cell)
+  }
+}
+
 // Takes a step, or returns none if it isn't allowed. Shrinking and replaying both go through here.
 pub fn Specimen.after(self, step: Step) -> Specimen? {
+  claim (result is not none) == is_allowed(step, self)
   claim if result is some(next) { is_no_larger(next, self) }
   claim if result is some(next) and step is :flatten(move) {
     is_flattening(@terrain, next.terrain, move.cell, move.cell.neighbour(move.toward))
@@ -54,10 +69,14 @@ pub fn Specimen.after(self, step: Step) -> Specimen? {
       and has_no_new_basin(@terrain, next.terrain)
   }
 
-  // Once a cell is flattened, the source stays as it is, and so does the terrain that it's held to.
+  // A step changes only what it names.
   claim if result is some(next) {
     next.is_flattened == (step is :flatten(_))
-      and if @is_flattened or next.is_flattened { next.is_flattened and next.source == @source }
+      and next.source == match step {
+        :keep_octaves(octaves) => Source { ..@source, octaves }
+        :narrow(window) => Source { ..@source, window }
+        :flatten(_) => @source
+      }
   }
 
   // Generating the terrain again would undo any flattening, so those steps have to come first.
