@@ -5,6 +5,7 @@ import ./drainage { Property }
 import ./noise { Octaves, Source, Window }
 import ./saved
 import ./shrink
+import ./smallest
 import ./steps { Trail }
 import ./terrain { Side }
 
@@ -45,6 +46,7 @@ fn find(search: Search) -> u8 {
         terrain => named.holds(terrain),
       )
       and not named.holds(trail.specimen.terrain)
+      and smallest.is_smallest(trail.specimen, terrain => named.holds(terrain))
   }
 
   // It only ends without saving if the property held for every seed, and then it exits with 1.

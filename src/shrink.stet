@@ -1,8 +1,14 @@
 // Searches for a terrain that breaks a property, and shrinks it.
 import ./flatten { can_flatten }
 import ./noise { Source, Window }
+import ./smallest {
+  holds_on, is_lost_by, is_one_line_less, is_smallest, needs_its_height, needs_its_octaves,
+  needs_its_window,
+}
 import ./steps { Flattening, Step, Trail, outcome }
 import ./terrain { Cell, Direction, Terrain }
+
+part proofs/shrink
 
 // The property fails on the generated terrain, and again after each step.
 pub spec fn fails_throughout(trail: Trail, holds: readonly fn(Terrain) -> Bool) -> Bool {
@@ -22,9 +28,7 @@ pub spec fn holds_for_seeds(
   count: Int,
   holds: readonly fn(Terrain) -> Bool,
 ) -> Bool {
-  every offset in 0..count {
-    candidate(first, offset).ground() is some(terrain) and holds(terrain)
-  }
+  every offset in 0..count { holds_on(candidate(first, offset), holds) }
 }
 
 // `found` is the first of those seeds whose terrain breaks the property.
@@ -46,6 +50,7 @@ pub fn find(first: Source, tries: Int, holds: readonly fn(Terrain) -> Bool) -> T
   claim if result is some(trail) { is_first_failure(trail.start, first, tries, holds) }
   claim if result is some(trail) { fails_throughout(trail, holds) }
   claim if result is some(trail) { not holds(trail.specimen.terrain) }
+  claim if result is some(trail) { is_smallest(trail.specimen, holds) }
 
   for offset in 0..tries {
     invariant holds_for_seeds(first, offset, holds)
@@ -54,6 +59,7 @@ pub fn find(first: Source, tries: Int, holds: readonly fn(Terrain) -> Bool) -> T
     var trail = Trail(Source { ..first, seed: first.seed +% u64(offset) })
     if holds(trail.specimen.terrain) { continue }
     shrink(edit trail, holds)
+    proof fails_at_the_end(trail, holds)
     return trail
   }
 
@@ -61,20 +67,34 @@ pub fn find(first: Source, tries: Int, holds: readonly fn(Terrain) -> Bool) -> T
 }
 
 fn shrink(edit trail: Trail, holds: readonly fn(Terrain) -> Bool) {
+  proved require not trail.specimen.is_flattened
   claim trail.start == old trail.start
+  claim is_smallest(trail.specimen, holds)
   claim if fails_throughout(old trail, holds) { fails_throughout(trail, holds) }
 
   // A narrower window may need fewer octaves, so these take turns until neither helps.
   while drop_octaves(edit trail, holds) or narrow(edit trail, holds) {
+    invariant not trail.specimen.is_flattened
     invariant if fails_throughout(old trail, holds) { fails_throughout(trail, holds) }
   }
 
-  while flatten_cells(edit trail, holds) {}
+  spec narrowed = trail.specimen.source
+  prove needs_its_octaves(narrowed, holds) and needs_its_window(narrowed, holds)
+  while flatten_cells(edit trail, holds) {
+    invariant trail.specimen.source == narrowed
+  }
 }
 
 // Keeps the first of these steps that's allowed and leaves the property failing, if there is one.
 fn try_steps(edit trail: Trail, steps: [Step], holds: readonly fn(Terrain) -> Bool) -> Bool {
   claim if fails_throughout(old trail, holds) { fails_throughout(trail, holds) }
+  claim if result {
+    any step in steps { (old trail.specimen).after(step) == trail.specimen }
+  }
+
+  claim if not result {
+    identical(trail, old trail) and every step in steps { is_lost_by(step, trail.specimen, holds) }
+  }
 
   for step in steps {
     next = trail.specimen.after(step) else continue
@@ -89,20 +109,44 @@ fn try_steps(edit trail: Trail, steps: [Step], holds: readonly fn(Terrain) -> Bo
 
 // Tries the fewest octaves first, since a failure that one count hides may show again at another.
 fn drop_octaves(edit trail: Trail, holds: readonly fn(Terrain) -> Bool) -> Bool {
+  proved require not trail.specimen.is_flattened
+  claim not trail.specimen.is_flattened
+  claim if not result {
+    identical(trail, old trail) and needs_its_octaves(trail.specimen.source, holds)
+  }
+
   steps = List.filled_by(trail.specimen.source.octaves - 1, i => Step.keep_octaves(i + 1))
+  prove every octaves in 1..trail.specimen.source.octaves {
+    steps[octaves - 1] == :keep_octaves(octaves)
+  }
+
   try_steps(edit trail, steps, holds)
 }
 
 fn narrow(edit trail: Trail, holds: readonly fn(Terrain) -> Bool) -> Bool {
+  proved require not trail.specimen.is_flattened
+  claim not trail.specimen.is_flattened
+  claim if not result {
+    identical(trail, old trail) and needs_its_window(trail.specimen.source, holds)
+  }
+
   try_steps(edit trail, trimmed(trail.specimen.source.window).map(Step.narrow), holds)
 }
 
 // Lists the windows that are left by cutting a strip off one side, from the widest strips down to
 // single rows and columns.
 fn trimmed(window: Window) -> List<Window> {
+  claim every inner: Window {
+    if is_one_line_less(inner, window) { result.has(inner) }
+  }
+
   Window { x, y, width, height } = window
   var windows = List<Window>(), cut = max(width, height) / 2
   while cut > 0 {
+    invariant cut > 0 or every inner: Window {
+      if is_one_line_less(inner, window) { windows.has(inner) }
+    }
+
     if cut < width {
       windows.push(Window { x, y, width: width - cut, height })
       windows.push(Window { x: x + cut, y, width: width - cut, height })
@@ -122,22 +166,75 @@ fn trimmed(window: Window) -> List<Window> {
 // Tries to flatten each cell once, and returns whether any was.
 fn flatten_cells(edit trail: Trail, holds: readonly fn(Terrain) -> Bool) -> Bool {
   claim if fails_throughout(old trail, holds) { fails_throughout(trail, holds) }
+  claim trail.specimen.source == old trail.specimen.source
+  claim if not result {
+    every cell: Cell { needs_its_height(cell, trail.specimen, holds) }
+  }
 
   var has_changed = false
-  for cell in trail.specimen.terrain.cells() {
-    if try_steps(edit trail, flattenings(trail.specimen.terrain, cell), holds) {
-      has_changed = true
-    }
+  cells = trail.specimen.terrain.cells()
+  for index, cell in cells {
+    invariant trail.specimen.source == old trail.specimen.source
+    invariant has_changed
+      or (identical(trail, old trail)
+        and every done in cells[..index] { needs_its_height(done, trail.specimen, holds) })
+
+    if flatten_cell(edit trail, cell, holds) { has_changed = true }
   }
 
   has_changed
 }
 
+fn flatten_cell(edit trail: Trail, cell: Cell, holds: readonly fn(Terrain) -> Bool) -> Bool {
+  claim trail.specimen.source == old trail.specimen.source
+  claim if not result {
+    identical(trail, old trail) and needs_its_height(cell, trail.specimen, holds)
+  }
+
+  prove every toward: Direction {
+    every way: Direction {
+      if is_as_low(trail.specimen.terrain, cell, way, toward)
+          and is_lost_by(:flatten(Flattening { cell, toward: way }), trail.specimen, holds) {
+        is_lost_by(:flatten(Flattening { cell, toward }), trail.specimen, holds)
+      }
+    }
+  }
+
+  try_steps(edit trail, flattenings(trail.specimen.terrain, cell), holds)
+}
+
+// Flattening `cell` either way gives it the same height.
+spec fn is_as_low(terrain: Terrain, cell: Cell, way: Direction, other: Direction) -> Bool {
+  can_flatten(terrain, cell, way)
+    and can_flatten(terrain, cell, other)
+    and terrain.at(cell.neighbour(way)) == terrain.at(cell.neighbour(other))
+}
+
 // Lists a step for each lower height around `cell`, lowest first. Heights only fall, so flattening
 // ends, and it leaves just the high ground that the failure needs.
 fn flattenings(terrain: Terrain, cell: Cell) -> List<Step> {
+  claim every step in result { step is :flatten(_) }
+  claim every toward: Direction {
+    if can_flatten(terrain, cell, toward) {
+      any way: Direction {
+        is_as_low(terrain, cell, way, toward)
+          and result.has(:flatten(Flattening { cell, toward: way }))
+      }
+    }
+  }
+
   var downhill = Direction.all.filter(toward => can_flatten(terrain, cell, toward))
   downhill.sort_by(toward => terrain.at(cell.neighbour(toward)))
+  prove every toward: Direction { can_flatten(terrain, cell, toward) == downhill.has(toward) }
+  proof dedup_keeps_each_height(terrain, cell, downhill)
   downhill.dedup_by(toward => terrain.at(cell.neighbour(toward)))
-  downhill.map(toward => Step.flatten(Flattening { cell, toward }))
+  prove every toward: Direction {
+    if can_flatten(terrain, cell, toward) {
+      any way in downhill { is_as_low(terrain, cell, way, toward) }
+    }
+  }
+
+  steps = downhill.map(toward => Step.flatten(Flattening { cell, toward }))
+  prove every toward in downhill { steps.has(:flatten(Flattening { cell, toward })) }
+  steps
 }

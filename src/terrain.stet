@@ -78,6 +78,10 @@ pub fn Terrain.is_edge(self, cell: Cell) -> Bool {
 
 // Lists every cell in reading order.
 pub fn Terrain.cells(self) -> List<Cell> {
+  claim every cell: Cell {
+    if @has(cell) { result.get(cell.y * @width + cell.x) == cell }
+  }
+
   List.filled_by(@width * @height, i => Cell { x: i % @width, y: i / @width })
 }
 

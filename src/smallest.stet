@@ -1,0 +1,54 @@
+// What it means for a counterexample to be as small as the shrinker can make it. Only claims use
+// this.
+import ./noise { Source, Window }
+import ./steps { Flattening, Specimen, Step, is_allowed }
+import ./terrain { Cell, Direction, Terrain }
+
+// The property holds on this source's terrain, before any flattening.
+pub spec fn holds_on(source: Source, holds: readonly fn(Terrain) -> Bool) -> Bool {
+  source.ground() is some(terrain) and holds(terrain)
+}
+
+// The failure is lost with any smaller number of octaves.
+pub spec fn needs_its_octaves(source: Source, holds: readonly fn(Terrain) -> Bool) -> Bool {
+  every octaves in 1..source.octaves { holds_on(Source { ..source, octaves }, holds) }
+}
+
+// `inner` is `outer` without one of its outermost rows or columns.
+pub spec fn is_one_line_less(inner: Window, outer: Window) -> Bool {
+  outer.contains(inner) and inner.width + inner.height == outer.width + outer.height - 1
+}
+
+// The failure is lost if a row or a column is cut off any side.
+pub spec fn needs_its_window(source: Source, holds: readonly fn(Terrain) -> Bool) -> Bool {
+  every window: Window {
+    if is_one_line_less(window, source.window) { holds_on(Source { ..source, window }, holds) }
+  }
+}
+
+// The failure is lost by this step, unless the step isn't allowed.
+pub spec fn is_lost_by(
+  step: Step,
+  specimen: Specimen,
+  holds: readonly fn(Terrain) -> Bool,
+) -> Bool {
+  if is_allowed(step, specimen) { specimen.after(step) is some(next) and holds(next.terrain) }
+}
+
+// The failure is lost if this cell is lowered to any neighbour's height.
+pub spec fn needs_its_height(
+  cell: Cell,
+  specimen: Specimen,
+  holds: readonly fn(Terrain) -> Bool,
+) -> Bool {
+  every toward: Direction {
+    is_lost_by(:flatten(Flattening { cell, toward }), specimen, holds)
+  }
+}
+
+// Octaves and the window are judged on the terrain that flattening started from.
+pub spec fn is_smallest(specimen: Specimen, holds: readonly fn(Terrain) -> Bool) -> Bool {
+  needs_its_octaves(specimen.source, holds)
+    and needs_its_window(specimen.source, holds)
+    and every cell: Cell { needs_its_height(cell, specimen, holds) }
+}
