@@ -1,4 +1,7 @@
+import random
 import ./helpers { Patch, sketch }
+import ./noise { Source, Window }
+import ./plain { grid_of }
 
 fn broken_by(picture: Str) -> List<Property> {
   Property.all.filter(property => not property.holds(sketch(picture)))
@@ -64,4 +67,51 @@ test "the flood fills each cell to the lowest level at which it drains" (patch: 
 
 fn drowned(terrain: Terrain, level: Millimetres) -> Terrain {
   Terrain.filled_by(terrain.width, terrain.height, cell => max(terrain.at(cell), level))
+}
+
+fn expect_plain_answers(terrain: Terrain) {
+  ground = grid_of(terrain)
+  expect grid_of(raise_pits(terrain)) == plain.with_pits_raised(ground)
+  expect grid_of(sweep_twice(terrain)) == plain.swept_twice(ground)
+  expect grid_of(flood(terrain)) == plain.filled(ground)
+  for property in Property.all {
+    faulty = plain.faulty_cells(property, ground)
+    expect property.faulty_cells(terrain) == faulty
+    expect property.holds(terrain) == faulty.is_empty()
+  }
+}
+
+test "the routines agree with their plain versions on small terrains" (patch: Patch) {
+  expect_plain_answers(patch.terrain())
+}
+
+// Walls as high as ground can be, around passages that wind.
+fn maze(seed: u64) -> Terrain {
+  var rng = random.new(seed)
+  Terrain.filled_by(11, 9, _ => if rng.below(2) == 0 { max_elevation } else { rng.below(3) })
+}
+
+fn rough_noise(seed: u64) -> Terrain {
+  Source { seed, octaves: 6, window: Window { width: 12, height: 14 } }.generate()
+}
+
+// Few small terrains break two-sweeps, so this counts the failures to be sure that it meets them.
+test "they also agree on mazes and on noise, where each shortcut often fails" {
+  is_maze = each(true, false)
+  terrains =
+    List.filled_by(60, seed => if is_maze { maze(u64(seed)) } else { rough_noise(u64(seed)) })
+  for terrain in terrains { expect_plain_answers(terrain) }
+  for property in [Property.raise_pits, :two_sweeps, :flood_downhill] {
+    expect terrains.count(terrain => not property.holds(terrain)) >= 10
+  }
+}
+
+// A shortcut should be blamed only for its own fault, and not for digging or for the opposite one.
+test "raising pits never overfills, and two sweeps never underfill" (patch: Patch, seed: u64) {
+  for terrain in [patch.terrain(), maze(seed), rough_noise(seed)] {
+    (raised, exact, swept) = (raise_pits(terrain), flood(terrain), sweep_twice(terrain))
+    for cell in terrain.cells() {
+      expect terrain.at(cell) <= raised.at(cell) <= exact.at(cell) <= swept.at(cell)
+    }
+  }
 }
