@@ -1,5 +1,6 @@
 import ./drainage { Property }
 import ./helpers { sketch }
+import ./plain
 import ./steps { Specimen, replay }
 
 type Small = Int where 1 <= it <= 12
@@ -65,15 +66,12 @@ test "a cell is offered each lower height once, and the lowest first" {
     == [Direction.south, :north].map(toward => Step.flatten(Flattening { cell: middle, toward }))
 }
 
-test "each step keeps the failure and grows nothing, and together they replay" (
-  property: Property,
-  seed: u64,
-  octaves: FewOctaves,
-  width: Small,
-  height: Small,
-) {
-  first = source(seed, octaves, width, height)
-  trail = find(first, 3, terrain => property.holds(terrain)) else return
+// This goes by the plain version of the property, which the shrinker doesn't use.
+fn breaks(property: Property, terrain: Terrain) -> Bool {
+  not plain.faulty_cells(property, plain.grid_of(terrain)).is_empty()
+}
+
+fn expect_sound_steps(property: Property, trail: Trail) {
   var before = Specimen(trail.start)
   expect not property.holds(before.terrain)
   for step in trail.steps {
@@ -85,14 +83,57 @@ test "each step keeps the failure and grows nothing, and together they replay" (
     before = after
   }
 
-  // No further flattening would keep the failure.
-  for cell in before.terrain.cells() {
+  expect breaks(property, trail.specimen.terrain)
+  expect replay(trail.start, trail.steps) == trail.specimen
+}
+
+fn expect_smallest(property: Property, specimen: Specimen) {
+  last = specimen.source
+  for octaves in 1..last.octaves {
+    expect not breaks(property, Source { ..last, octaves }.generate())
+  }
+
+  // A terrain that breaks one of these properties has an interior, so each side can lose a line.
+  Window { x, y, width, height } = last.window
+  for window in [
+    Window { x, y, width: width - 1, height },
+    Window { x: x + 1, y, width: width - 1, height },
+    Window { x, y, width, height: height - 1 },
+    Window { x, y: y + 1, width, height: height - 1 },
+  ] {
+    expect not breaks(property, Source { ..last, window }.generate())
+  }
+
+  for cell in specimen.terrain.cells() {
     for toward in Direction.all {
-      if before.after(:flatten(Flattening { cell, toward })) is some(further) {
+      if specimen.after(:flatten(Flattening { cell, toward })) is some(further) {
         expect property.holds(further.terrain)
       }
     }
   }
+}
 
-  expect replay(trail.start, trail.steps) == trail.specimen
+test "a search reports the first seed that fails, and shrinks it as far as a step can" (
+  property: Property,
+  seed: u64,
+  octaves: FewOctaves,
+  width: Small,
+  height: Small,
+) {
+  candidates = List.filled_by(3, offset => source(seed +% u64(offset), octaves, width, height))
+  found = find(candidates[0], 3, terrain => property.holds(terrain))
+  expect found?.start == candidates.first_where(start => breaks(property, start.generate()))
+  if found is some(trail) {
+    expect_sound_steps(property, trail)
+    expect_smallest(property, trail.specimen)
+  }
+}
+
+// The test above seldom draws a terrain that's large and rough enough for two-sweeps to fail.
+test "each shortcut's failure is found, and shrunk as far as a step can" (seed: u64) {
+  for property in [Property.raise_pits, :two_sweeps, :flood_downhill] {
+    trail = counterexample(source(seed, 6, 10, 10), terrain => property.holds(terrain))
+    expect_sound_steps(property, trail)
+    expect_smallest(property, trail.specimen)
+  }
 }
