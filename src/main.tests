@@ -2,6 +2,9 @@
 import server/scenarios {
   CommandResult, check_concurrent, read_file, read_file_bytes, run_command, write_file,
 }
+import ./helpers { Drawing, read_grid }
+import ./picture
+import ./plain
 
 fn with_tool(scene: fn()) { scenarios.run(main, autostart: false, scene) }
 
@@ -64,6 +67,27 @@ test "find saves the grid, the picture and the steps" with scenarios {
     expect read_file("{folder}/grid.txt") == first_grid
     expect read_file_bytes("{folder}/terrain.ppm")?.starts_with("P6\n480 640\n255\n") == true
     expect read_file("{folder}/steps.json")?.contains(`"seed": 1,`) == true
+  })
+}
+
+// Checks that the saved picture is of the saved grid, with a dot wherever `property` fails on it.
+fn expect_picture_of_grid(property: Property) {
+  terrain = read_grid(read_file("counterexample/grid.txt") else panic("there's no grid"))
+  ppm = read_file_bytes("counterexample/terrain.ppm") else panic("there's no picture")
+  faulty = plain.faulty_cells(property, plain.grid_of(terrain))
+  expect not faulty.is_empty() and Drawing.read(ppm, terrain).dotted_cells() == faulty
+  expect ppm == picture.shaded_ppm(terrain, Set.of(faulty))
+}
+
+test "the saved picture has its dots where the chosen property fails" with scenarios {
+  property = each(Property.raise_pits, :two_sweeps, :flood_downhill)
+  seed = each(1, 1000)
+  with_tool(() => {
+    found = run_command("find --property {property.label()} --seed {seed} --width 20 --height 16")
+    expect found.exit_code == 0 and read_file("counterexample/grid.txt") == found.stdout
+    expect_picture_of_grid(property)
+    expect run_command("replay counterexample/steps.json")
+      == CommandResult { stdout: found.stdout, stderr: "This terrain breaks {property.label()}.\n" }
   })
 }
 

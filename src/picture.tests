@@ -1,4 +1,4 @@
-import ./helpers { sketch }
+import ./helpers { Drawing, sketch }
 
 // A square picture's header is 15 bytes long.
 fn pixel(ppm: [u8], x: Int, y: Int) -> List<u8> {
@@ -35,4 +35,20 @@ test "slopes that face north or west are lit, and the opposite ones are in shade
 test "only the marked cells get a dot" {
   ppm = shaded_ppm(sketch(hollow), Set.of([Cell { x: 2, y: 1 }]))
   expect pixel(ppm, 400, 240) == [226, 48, 44] and pixel(ppm, 240, 400) == [58, 122, 120]
+}
+
+test "the dots are on the marked cells at every scale, even where a cell is one pixel" {
+  (columns, rows) = each((1, 1), (5, 3), (3, 80), (81, 4), (2, 200), (320, 3), (3, 321), (700, 2))
+  terrain = Terrain.filled_by(columns, rows, cell => (cell.x * 3001 + cell.y * 7919) % 10_001)
+  marked = terrain.cells().filter(cell => (cell.x + 3 * cell.y) % 7 == 0)
+  drawing = Drawing.read(shaded_ppm(terrain, Set.of(marked)), terrain)
+  expect drawing.dotted_cells() == marked
+  expect marked.all(cell => drawing.middle(cell) == [226, 48, 44])
+}
+
+test "higher cells are paler, with north at the top and west on the left" {
+  terrain = sketch("012/345")
+  drawing = Drawing.read(shaded_ppm(terrain, Set()), terrain)
+  shades = terrain.cells().map(cell => drawing.middle(cell).sum(channel => Int(channel)))
+  expect shades.is_sorted() and Set.of(shades).size == 6
 }

@@ -1,4 +1,4 @@
-import ./helpers { Patch, sketch }
+import ./helpers { Patch, read_grid, sketch }
 
 expect sketch("123/456").at(Cell { x: 2, y: 0 }) == 3
 expect sketch("123/456").grid_text() == "1 2 3\n4 5 6\n"
@@ -7,6 +7,11 @@ test "the grid's columns line up" {
   var terrain = sketch("12/34")
   terrain.set(Cell { x: 0, y: 1 }, 10_000)
   expect terrain.grid_text() == "    1     2\n10000     4\n"
+}
+
+test "the grid's text reads back as the same terrain" (patch: Patch, heights: [Millimetres; 5]) {
+  terrain = Terrain.filled_by(patch.width, patch.height, cell => heights[patch.terrain().at(cell)])
+  expect read_grid(terrain.grid_text()) == terrain
 }
 
 test "the directions lead to the eight cells around, with north at the top" {
