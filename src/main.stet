@@ -29,6 +29,10 @@ data Search {
 Command is cli.Cli
 Search is cli.Cli { out as "-o --out DIR", property as "--property" }
 
+// Every file is written by `saved.save`, which `find` below has a rule for.
+claim never uses files except [files.read, saved.save]
+claim never uses saved.save except [find]
+
 // The first terrain that the options ask for.
 spec fn requested(search: Search) -> Source {
   window = Window { x: 0, y: 0, width: search.width, height: search.height }
@@ -87,6 +91,15 @@ fn extent(source: Source) -> Text {
 }
 
 fn replay(steps_file: Path) -> u8 {
+  // It prints the grid that the file's steps lead to, and no other.
+  claim if succeeds { io.write_stdout returned _ }
+  claim before io.write_stdout(printed) {
+    any saved.Recipe.parse(_) returned recipe {
+      steps.outcome(recipe.start, recipe.steps) is some(specimen)
+        and printed == specimen.terrain.grid_text()
+    }
+  }
+
   recipe = saved.Recipe.parse(io.read(steps_file))
   property = recipe.property
   terrain = steps.replay(recipe.start, recipe.steps).terrain

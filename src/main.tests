@@ -182,11 +182,13 @@ test "replay refuses a file that's damaged or missing" with scenarios {
   })
 }
 
-test "however a save is cut short, saved steps replay to the grid beside them" with scenarios {
+test "however a save is cut short, saved steps belong to the grid and picture beside them"
+    with scenarios {
   set_time_limit(120s)
   with_tool(() => {
     expect run_command("find --seed 1 --width 16 --height 16").exit_code == 0
     earlier = read_file("counterexample/grid.txt")
+    earlier_picture = read_file_bytes("counterexample/terrain.ppm")
     second = simulate(() => run_command("find --seed 2 --width 16 --height 16"))
 
     grid = read_file("counterexample/grid.txt")
@@ -194,6 +196,8 @@ test "however a save is cut short, saved steps replay to the grid beside them" w
     if second.exit_code == 0 { expect has_steps and grid != earlier }
     if has_steps {
       expect run_command("replay counterexample/steps.json").stdout == grid
+      ppm = read_file_bytes("counterexample/terrain.ppm")
+      expect ppm is not none and (ppm == earlier_picture) == (grid == earlier)
     }
   })
 }

@@ -24,6 +24,16 @@ pub fn Recipe.parse(contents: [u8]) -> Recipe { json.decode_saved<Recipe>(conten
 pub proof fn recipe_reads_back(recipe: Recipe) { claim Recipe.parse(recipe.file_text()) == recipe }
 
 pub fn save(folder: Path, property: Property, trail: Trail) {
+  // It saves the shrunk terrain's grid, and steps that replay to it. Which name each is saved under
+  // is only tested.
+  claim if succeeds {
+    any io.save(_, contents, _) returned _ { contents == trail.specimen.terrain.grid_text() }
+  }
+
+  claim if succeeds {
+    any io.save(_, contents, _) returned _ { contents == Recipe.of(property, trail).file_text() }
+  }
+
   terrain = trail.specimen.terrain
   ppm = picture.shaded_ppm(terrain, Set.of(property.faulty_cells(terrain)))
   io.make_folders(folder)
