@@ -78,6 +78,7 @@ pub fn flattened(terrain: Terrain, cell: Cell, toward: Direction) -> Terrain {
   proved require can_flatten(terrain, cell, toward)
 
   claim is_flattening(terrain, result, cell, cell.neighbour(toward))
+  claim result.volume() < terrain.volume()
   claim has_no_new_minimum(terrain, result)
   claim has_no_new_basin(terrain, result) by { keeps_basins(terrain, result, cell, toward) }
 

@@ -66,6 +66,19 @@ pub fn find(first: Source, tries: Int, holds: readonly fn(Terrain) -> Bool) -> T
   none
 }
 
+// Searching and shrinking end, whichever terrains break the property. This is only here for its
+// claim, which on `find` would ask the same proof of each routine that's added as a property.
+pub fn find_among(first: Source, tries: Int, failing: [Terrain]) -> Trail? {
+  claim terminates
+
+  find(first, tries, terrain => not failing.has(terrain))
+}
+
+// Dropping octaves and narrowing both make this smaller.
+spec fn extent(source: Source) -> Int {
+  source.octaves + source.window.width + source.window.height
+}
+
 fn shrink(edit trail: Trail, holds: readonly fn(Terrain) -> Bool) {
   proved require not trail.specimen.is_flattened
   claim trail.start == old trail.start
@@ -74,6 +87,7 @@ fn shrink(edit trail: Trail, holds: readonly fn(Terrain) -> Bool) {
 
   // A narrower window may need fewer octaves, so these take turns until neither helps.
   while drop_octaves(edit trail, holds) or narrow(edit trail, holds) {
+    decreases extent(trail.specimen.source)
     invariant not trail.specimen.is_flattened
     invariant if fails_throughout(old trail, holds) { fails_throughout(trail, holds) }
   }
@@ -81,6 +95,7 @@ fn shrink(edit trail: Trail, holds: readonly fn(Terrain) -> Bool) {
   spec narrowed = trail.specimen.source
   prove needs_its_octaves(narrowed, holds) and needs_its_window(narrowed, holds)
   while flatten_cells(edit trail, holds) {
+    decreases trail.specimen.terrain.volume()
     invariant trail.specimen.source == narrowed
   }
 }
@@ -111,6 +126,10 @@ fn try_steps(edit trail: Trail, steps: [Step], holds: readonly fn(Terrain) -> Bo
 fn drop_octaves(edit trail: Trail, holds: readonly fn(Terrain) -> Bool) -> Bool {
   proved require not trail.specimen.is_flattened
   claim not trail.specimen.is_flattened
+  claim if result {
+    extent(trail.specimen.source) < extent(old trail.specimen.source)
+  }
+
   claim if not result {
     identical(trail, old trail) and needs_its_octaves(trail.specimen.source, holds)
   }
@@ -126,6 +145,10 @@ fn drop_octaves(edit trail: Trail, holds: readonly fn(Terrain) -> Bool) -> Bool 
 fn narrow(edit trail: Trail, holds: readonly fn(Terrain) -> Bool) -> Bool {
   proved require not trail.specimen.is_flattened
   claim not trail.specimen.is_flattened
+  claim if result {
+    extent(trail.specimen.source) < extent(old trail.specimen.source)
+  }
+
   claim if not result {
     identical(trail, old trail) and needs_its_window(trail.specimen.source, holds)
   }
@@ -136,6 +159,7 @@ fn narrow(edit trail: Trail, holds: readonly fn(Terrain) -> Bool) -> Bool {
 // Lists the windows that are left by cutting a strip off one side, from the widest strips down to
 // single rows and columns.
 fn trimmed(window: Window) -> List<Window> {
+  claim every inner in result { inner.width + inner.height < window.width + window.height }
   claim every inner: Window {
     if is_one_line_less(inner, window) { result.has(inner) }
   }
@@ -167,6 +191,10 @@ fn trimmed(window: Window) -> List<Window> {
 fn flatten_cells(edit trail: Trail, holds: readonly fn(Terrain) -> Bool) -> Bool {
   claim if fails_throughout(old trail, holds) { fails_throughout(trail, holds) }
   claim trail.specimen.source == old trail.specimen.source
+  claim if result {
+    trail.specimen.terrain.volume() < (old trail).specimen.terrain.volume()
+  }
+
   claim if not result {
     every cell: Cell { needs_its_height(cell, trail.specimen, holds) }
   }
@@ -175,6 +203,10 @@ fn flatten_cells(edit trail: Trail, holds: readonly fn(Terrain) -> Bool) -> Bool
   cells = trail.specimen.terrain.cells()
   for index, cell in cells {
     invariant trail.specimen.source == old trail.specimen.source
+    invariant if has_changed {
+      trail.specimen.terrain.volume() < (old trail).specimen.terrain.volume()
+    }
+
     invariant has_changed
       or (identical(trail, old trail)
         and every done in cells[..index] { needs_its_height(done, trail.specimen, holds) })
@@ -187,6 +219,10 @@ fn flatten_cells(edit trail: Trail, holds: readonly fn(Terrain) -> Bool) -> Bool
 
 fn flatten_cell(edit trail: Trail, cell: Cell, holds: readonly fn(Terrain) -> Bool) -> Bool {
   claim trail.specimen.source == old trail.specimen.source
+  claim if result {
+    trail.specimen.terrain.volume() < (old trail).specimen.terrain.volume()
+  }
+
   claim if not result {
     identical(trail, old trail) and needs_its_height(cell, trail.specimen, holds)
   }

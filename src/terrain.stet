@@ -60,8 +60,16 @@ pub fn Terrain.at(self, cell: Cell) -> Millimetres {
   @rows[cell.y][cell.x]
 }
 
+// The sum of all the heights.
+pub spec fn Terrain.volume(self) -> Int {
+  claim result >= 0
+
+  @rows.sum(row => row.sum())
+}
+
 pub fn Terrain.set(edit self, cell: Cell, elevation: Millimetres) {
   require @has(cell)
+  claim @volume() == (old self).volume() - (old self).at(cell) + elevation
   claim @width == old @width and @height == old @height
   claim every other: Cell {
     if @has(other) {
