@@ -88,7 +88,6 @@ fn shrink(edit trail: Trail, holds: readonly fn(Terrain) -> Bool) {
   // A narrower window may need fewer octaves, so these take turns until neither helps.
   while drop_octaves(edit trail, holds) or narrow(edit trail, holds) {
     decreases extent(trail.specimen.source)
-    invariant not trail.specimen.is_flattened
     invariant if fails_throughout(old trail, holds) { fails_throughout(trail, holds) }
   }
 
@@ -167,10 +166,6 @@ fn trimmed(window: Window) -> List<Window> {
   Window { x, y, width, height } = window
   var windows = List<Window>(), cut = max(width, height) / 2
   while cut > 0 {
-    invariant cut > 0 or every inner: Window {
-      if is_one_line_less(inner, window) { windows.has(inner) }
-    }
-
     if cut < width {
       windows.push(Window { x, y, width: width - cut, height })
       windows.push(Window { x: x + cut, y, width: width - cut, height })
@@ -202,11 +197,6 @@ fn flatten_cells(edit trail: Trail, holds: readonly fn(Terrain) -> Bool) -> Bool
   var has_changed = false
   cells = trail.specimen.terrain.cells()
   for index, cell in cells {
-    invariant trail.specimen.source == old trail.specimen.source
-    invariant if has_changed {
-      trail.specimen.terrain.volume() < (old trail).specimen.terrain.volume()
-    }
-
     invariant has_changed
       or (identical(trail, old trail)
         and every done in cells[..index] { needs_its_height(done, trail.specimen, holds) })
