@@ -10,6 +10,26 @@ test "a seed's terrain stays the same" {
     == "1735 2117 2418\n2010 1833 2152\n"
 }
 
+fn sample_grid(seed: u64, octaves: Octaves, x: Size, y: Size) -> Text {
+  generate(seed, octaves, Window { x, y, width: 3, height: 2 }).grid_text()
+}
+
+// The same goes for large seeds, many octaves and distant windows.
+test sample_grid {
+  18446744073709551615, 12, 0, 0   => "2174 2734 3310\n2748 3161 3972\n"
+  4294967297, 32, 9999997, 9999998 => "5496 5627 5840\n6417 6625 7021\n"
+  0, 1, 1000, 70                   => "4116 4633 5244\n4473 4973 5561\n"
+}
+
+// Each octave has half the weight of the one before, so a coarser one would move the ground
+// further.
+test "the octave that's dropped is the finest" (seed: u64, count: Small) {
+  window = Window { width: 6, height: 6 }
+  (fewer, more) = (generate(seed, count, window), generate(seed, count + 1, window))
+  limit = 10_000 / ((2 << count) - 1) + 1
+  expect more.cells().all(cell => (more.at(cell) - fewer.at(cell)).abs() <= limit)
+}
+
 test "the seed and the octave count both matter" {
   window = Window { width: 4, height: 4 }
   expect generate(1, 3, window) != generate(2, 3, window)
