@@ -14,12 +14,15 @@
 
 ## Rules that must always hold
 1. Flattening never makes a basin. Each local minimum afterwards was one before, and each basin's
-   floor afterwards holds the whole floor of an earlier one.
+   floor afterwards holds the whole floor of an earlier one. That goes for each step, and for the
+   saved terrain against the one that flattening started from.
 2. Flattening sets one cell to a neighbour's height, and leaves the others alone.
 3. The terrain still breaks the property after every step that's kept.
 4. No step raises the octave count, the width or the height.
 5. Replaying the saved steps from the seed gives the saved grid exactly.
 6. Checking a property never changes the terrain.
+7. The terrain that's shrunk is the first, in the order of seeds, that breaks the property at the
+   size and octaves that were asked for. "Held" means that none of the seeds that were tried did.
 
 ## Other rules
 - "Smallest" means that no single step keeps the failure. When flattening starts, the property would

@@ -51,22 +51,39 @@ that it gets wrong in `faulty_cells`. The shrinker itself, `find` in src/shrink.
 ## What's proved, and what's tested
 
 Proved, for every run that finishes:
-- Flattening sets one cell to a neighbour's height and changes no other.
-- Each local minimum after a flattening step was one before it. Each basin's floor after it, even a
-  flat one, holds the whole floor of a basin from before it.
-- The property fails on the generated terrain and after every step that's kept, provided that it
-  always gives the same answer for the same terrain, as those above do.
+- The search starts with the seed, size and octaves that the options give, and shrinks the first
+  seed in order whose terrain breaks the chosen property. If it finds none, the property held for
+  all of the `--tries` seeds, and nothing is written.
+- The property fails on the generated terrain and after every step that's kept.
 - No step raises the octave count, the width or the height.
-- The text of `steps.json` reads back as the same seed and steps, and replaying those gives exactly
-  the shrunk terrain.
+- Flattening lowers one cell to a neighbour's height and changes no other.
+- Each local minimum of the shrunk terrain was one in the terrain that flattening started from. Each
+  basin's floor, even a flat one, holds the whole floor of a basin from that terrain. The same goes
+  for each single flattening. Dropping octaves and narrowing can move basins or make them.
+- No single step would shrink the result further. When flattening starts, the property would hold
+  with any fewer octaves, or with a row or a column cut off any side. At the end, it would hold with
+  any one cell lowered in any direction. Several steps at once might still do better.
+- A search that succeeds has written the shrunk terrain's grid, and a text that reads back as its
+  seed and steps. Replaying those gives exactly that terrain, and `replay` prints its grid.
+- A step is refused if it adds octaves, leaves the window, doesn't lower its cell, or changes the
+  octaves or the window after a flattening. No other step is.
 
-The compiler ensures that checking a property can't change the terrain.
+It's also proved that the search and the shrinking end, if each check of the property does. The
+compiler ensures that checking a property can't change the terrain.
+
+The proofs are about the properties above, and are made again for any that you add. They take a
+property's answers and a seed's heights as the code gives them, and don't say that those are right.
 
 Only tested:
-- That the search finds a failure, that shrinking ends, and how small the result gets.
-- The drainage routines. The exact fill and the routing are compared with slow, plain versions.
-- That a seed's noise stays the same from one build to the next.
-- The grid's text, the picture, the command line, and writing and reading the files, including
-  when a save is interrupted or two run at once.
+- The drainage routines, and that they end. All four properties are compared with slow, plain
+  versions that share no code with them, on small terrains, mazes and noise.
+- That the first three properties have failures to find, and how small the results get.
+- That a seed's noise stays the same from one build to the next, that a narrower window shows the
+  same ground, and that the finest octaves are the ones dropped.
+- That the directions are the eight around a cell, and that the grid's text shows its heights.
+- The picture. The saved one is read back, and its red dots are compared with the cells where the
+  plain version of the property fails.
+- Reading the options, the messages, which file gets which name, and what reaches the disk,
+  including when a save is interrupted or two run at once.
 
-Indexes and arithmetic that aren't proved safe are checked at run time.
+Indexes and arithmetic that aren't proved safe are checked at run time, as is the range of the noise.
