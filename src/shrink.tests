@@ -137,3 +137,11 @@ test "each shortcut's failure is found, and shrunk as far as a step can" (seed: 
     expect_smallest(property, trail.specimen)
   }
 }
+
+// At 26 x 38 cells, this valley stops failing without its last 1, 2, 4, 9 or 19 rows, but fails
+// again without its last 15.
+test "a failure that most cuts hide is still narrowed" {
+  trail = counterexample(source(472, 5, 64, 64), terrain => Property.two_sweeps.holds(terrain))
+  window = trail.specimen.source.window
+  expect window.width * window.height <= 26 * 23
+}
