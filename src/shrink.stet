@@ -2,7 +2,7 @@
 import ./flatten { can_flatten }
 import ./noise { Source, Window }
 import ./smallest {
-  holds_on, is_lost_by, is_one_line_less, is_smallest, needs_its_height, needs_its_octaves,
+  holds_on, is_lost_by, is_one_strip_less, is_smallest, needs_its_height, needs_its_octaves,
   needs_its_window,
 }
 import ./steps { Flattening, Step, Trail, outcome }
@@ -160,7 +160,7 @@ fn narrow(edit trail: Trail, holds: readonly fn(Terrain) -> Bool) -> Bool {
 fn trimmed(window: Window) -> List<Window> {
   claim every inner in result { inner.width + inner.height < window.width + window.height }
   claim every inner: Window {
-    if is_one_line_less(inner, window) { result.has(inner) }
+    if is_one_strip_less(inner, window) { result.has(inner) }
   }
 
   Window { x, y, width, height } = window

@@ -42,6 +42,38 @@ test "octaves that the failure needs are kept" {
   expect trail.steps == [:keep_octaves(3)]
 }
 
+// Lists what's left of `window` after each way of cutting rows or columns off one side.
+fn with_one_side_cut(window: Window) -> List<Window> {
+  var parts = List<Window>()
+  for width in 1..window.width {
+    for x in [window.x, window.x + window.width - width] {
+      parts.push(Window { ..window, x, width })
+    }
+  }
+
+  for height in 1..window.height {
+    for y in [window.y, window.y + window.height - height] {
+      parts.push(Window { ..window, y, height })
+    }
+  }
+
+  parts
+}
+
+test "any one cut that keeps the failure is found, though every other loses it" (
+  seed: u64,
+  width: Small,
+  height: Small,
+) {
+  whole = source(seed, 1, width + 4, height + 4)
+  original = whole.generate()
+  for window in with_one_side_cut(whole.window) {
+    part = Source { ..whole, window }.generate()
+    trail = counterexample(whole, terrain => terrain != original and terrain != part)
+    expect trail.specimen.terrain == part
+  }
+}
+
 fn levels(terrain: Terrain) -> Int { Set.of(terrain.rows.flat_map(row => row)).size }
 
 test "cells that the failure doesn't need end up level" (seed: u64) {
@@ -93,14 +125,7 @@ fn expect_smallest(property: Property, specimen: Specimen) {
     expect not breaks(property, Source { ..last, octaves }.generate())
   }
 
-  // A terrain that breaks one of these properties has an interior, so each side can lose a line.
-  Window { x, y, width, height } = last.window
-  for window in [
-    Window { x, y, width: width - 1, height },
-    Window { x: x + 1, y, width: width - 1, height },
-    Window { x, y, width, height: height - 1 },
-    Window { x, y: y + 1, width, height: height - 1 },
-  ] {
+  for window in with_one_side_cut(last.window) {
     expect not breaks(property, Source { ..last, window }.generate())
   }
 

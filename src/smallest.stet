@@ -14,15 +14,21 @@ pub spec fn needs_its_octaves(source: Source, holds: readonly fn(Terrain) -> Boo
   every octaves in 1..source.octaves { holds_on(Source { ..source, octaves }, holds) }
 }
 
-// `inner` is `outer` without one of its outermost rows or columns.
-pub spec fn is_one_line_less(inner: Window, outer: Window) -> Bool {
-  outer.contains(inner) and inner.width + inner.height == outer.width + outer.height - 1
+// `inner` is `outer` with one side moved inward, however far.
+pub spec fn is_one_strip_less(inner: Window, outer: Window) -> Bool {
+  keeps_west = inner.x == outer.x
+  keeps_east = inner.x + inner.width == outer.x + outer.width
+  keeps_north = inner.y == outer.y
+  keeps_south = inner.y + inner.height == outer.y + outer.height
+  outer.contains(inner)
+    and ((keeps_north and keeps_south and keeps_west != keeps_east)
+      or (keeps_west and keeps_east and keeps_north != keeps_south))
 }
 
-// The failure is lost if a row or a column is cut off any side.
+// The failure is lost if any number of rows or columns are cut off any one side.
 pub spec fn needs_its_window(source: Source, holds: readonly fn(Terrain) -> Bool) -> Bool {
   every window: Window {
-    if is_one_line_less(window, source.window) { holds_on(Source { ..source, window }, holds) }
+    if is_one_strip_less(window, source.window) { holds_on(Source { ..source, window }, holds) }
   }
 }
 
