@@ -25,9 +25,9 @@
    size and octaves that were asked for. "Held" means that none of the seeds that were tried did.
 
 ## Other rules
-- "Smallest" means that no single step keeps the failure. When flattening starts, the property would
-  hold with any fewer octaves, or with a row or a column cut off any side. At the end, it would hold
-  with any cell lowered to any neighbour. Several steps at once, or another seed, may do better.
+- "Smallest" means that when flattening starts, the property would hold with any fewer octaves, or
+  with any number of rows or columns cut off any one side. At the end, it would hold with any cell
+  lowered to any neighbour. Two sides at once, several steps at once or another seed may do better.
 - Seeds are tried in order from `--seed`, which is 1 unless it's given, so a search always repeats.
   The seed after the largest is 0.
 - Heights are from 0 to 10,000 mm. The noise allows 32 octaves and 10,000,000 cells a side. The

@@ -60,9 +60,9 @@ Proved, for every run that finishes:
 - Each local minimum of the shrunk terrain was one in the terrain that flattening started from. Each
   basin's floor, even a flat one, holds the whole floor of a basin from that terrain. The same goes
   for each single flattening. Dropping octaves and narrowing can move basins or make them.
-- No single step would shrink the result further. When flattening starts, the property would hold
-  with any fewer octaves, or with a row or a column cut off any side. At the end, it would hold with
-  any one cell lowered in any direction. Several steps at once might still do better.
+- When flattening starts, the property would hold with any fewer octaves, or with any number of rows
+  or columns cut off any one side. At the end, it would hold with any one cell lowered in any
+  direction. Cutting two sides at once, or taking several steps at once, might still do better.
 - A search that succeeds has written the shrunk terrain's grid, and a text that reads back as its
   seed and steps. Replaying those gives exactly that terrain, and `replay` prints its grid.
 - A step is refused if it adds octaves, leaves the window, doesn't lower its cell, or changes the

@@ -6,7 +6,7 @@ import ./smallest {
   needs_its_window,
 }
 import ./steps { Flattening, Step, Trail, outcome }
-import ./terrain { Cell, Direction, Terrain }
+import ./terrain { Cell, Direction, Side, Terrain }
 
 part proofs/shrink
 
@@ -152,20 +152,45 @@ fn narrow(edit trail: Trail, holds: readonly fn(Terrain) -> Bool) -> Bool {
     identical(trail, old trail) and needs_its_window(trail.specimen.source, holds)
   }
 
-  try_steps(edit trail, trimmed(trail.specimen.source.window).map(Step.narrow), holds)
+  // A few cuts that halve in width do most of the work. But a failure that they all lose may show
+  // again after some other cut, so once they're stuck, every width is tried.
+  window = trail.specimen.source.window
+  longest = max(window.width, window.height)
+  try_steps(edit trail, trimmed(window, halving_cuts(longest)).map(Step.narrow), holds)
+    or try_steps(edit trail, trimmed(window, all_cuts(longest)).map(Step.narrow), holds)
 }
 
-// Lists the windows that are left by cutting a strip off one side, from the widest strips down to
-// single rows and columns.
-fn trimmed(window: Window) -> List<Window> {
+// Lists half of `length`, then half of that, and so on down to 1.
+fn halving_cuts(length: Side) -> List<Side> {
+  var cuts = List<Side>(), cut = length / 2
+  while cut > 0 {
+    cuts.push(cut)
+    cut /= 2
+  }
+
+  cuts
+}
+
+// Lists every cut that leaves some of `length`, from the widest down to 1.
+fn all_cuts(length: Side) -> List<Side> {
+  claim every cut in 1..length { result.has(cut) }
+
+  List.filled_by(length - 1, i => length - 1 - i)
+}
+
+// Lists the windows that are left by cutting a strip of each of these widths off each side.
+fn trimmed(window: Window, cuts: [Side]) -> List<Window> {
   claim every inner in result { inner.width + inner.height < window.width + window.height }
   claim every inner: Window {
-    if is_one_strip_less(inner, window) { result.has(inner) }
+    if is_one_strip_less(inner, window)
+        and cuts.has(window.width - inner.width + window.height - inner.height) {
+      result.has(inner)
+    }
   }
 
   Window { x, y, width, height } = window
-  var windows = List<Window>(), cut = max(width, height) / 2
-  while cut > 0 {
+  var windows = List<Window>()
+  for cut in cuts {
     if cut < width {
       windows.push(Window { x, y, width: width - cut, height })
       windows.push(Window { x: x + cut, y, width: width - cut, height })
@@ -175,8 +200,6 @@ fn trimmed(window: Window) -> List<Window> {
       windows.push(Window { x, y, width, height: height - cut })
       windows.push(Window { x, y: y + cut, width, height: height - cut })
     }
-
-    cut /= 2
   }
 
   windows
