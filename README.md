@@ -45,8 +45,13 @@ Water can move to any of a cell's eight neighbours, and leaves the terrain at it
 | `flood` | After an exact fill (Priority-Flood), every cell drains to the edge | It is, so nothing is found |
 
 To check a routine of your own, add a case to `Property` in src/drainage.stet, and list the cells
-that it gets wrong in `faulty_cells`. The shrinker itself, `find` in src/shrink.stet, takes any
-`readonly fn(Terrain) -> Bool`.
+that it gets wrong in `faulty_cells`. Then `stet build` makes tmp/main, which can search with it.
+Your routine has to cope with terrains as small as 1 x 1, since a panic ends the search and saves
+nothing. The shrinker itself, `find` in src/shrink.stet, takes any `readonly fn(Terrain) -> Bool`.
+
+`stet release` also runs the tests and the proofs. Before it will pass, give your case a plain
+version in src/plain.tests, add it to the examples in src/drainage.tests that break it, and run
+`stet accept`, since steps.json can now name it.
 
 ## What's proved, and what's tested
 
@@ -71,8 +76,9 @@ Proved, for every run that finishes:
 It's also proved that the search and the shrinking end, if each check of the property does. The
 compiler ensures that checking a property can't change the terrain.
 
-The proofs are about the properties above, and are made again for any that you add. They take a
-property's answers and a seed's heights as the code gives them, and don't say that those are right.
+The proofs are about the properties above, and a release makes them again for any that you add. They
+take a property's answers and a seed's heights as the code gives them, and don't say that those are
+right.
 
 Only tested:
 - The drainage routines, and that they end. All four properties are compared with slow, plain
