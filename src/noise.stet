@@ -38,7 +38,7 @@ pub fn Source.generate(self) -> Terrain {
 // The terrain, for claims. It's optional so that a proof can read a call that panics as none.
 pub fn Source.ground(self) -> Terrain? { @generate() }
 
-// Samples the middle of the cell, since the noise is 0 at the origin whatever its seed.
+// Samples the middle of the cell.
 fn elevation(noise: perlin.Noise, cell: Cell) -> Millimetres {
   fraction = (noise.sample(F64(cell.x) + 0.5, F64(cell.y) + 0.5) + 1.0) / 2.0
   (fraction * F64(max_elevation)).round().to_int(0, max_elevation)
