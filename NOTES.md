@@ -10,7 +10,19 @@
 - **Which terrain is "the original" whose basins may not be added to?** Here it's the one that
   flattening starts from. Dropping an octave changes every height, and so moves the basins.
 - **May the window narrow again after flattening?** SPEC.md puts narrowing first, so it doesn't.
-  That could make some results much smaller, such as those of `two-sweeps`.
+  Cropping afterwards would help 78 of the first 3,000 `two-sweeps` seeds, and would take seed 39
+  from 20 x 19 cells to 20 x 4.
+- **Must the shrunk terrain fail for the same reason as the first?** Here any failure counts. So
+  `flood-downhill` shrinks to 3 x 3 level cells, a flat that flattening made and that the fill never
+  touches. Keeping the cause would need each property to say how it failed.
+- **Is a routine that panics a counterexample?** Here it ends the run with exit code 101, and the
+  seed isn't shown. It could count as a failure, and be shrunk like any other.
+- **Should the number of cells have a limit?** SPEC.md gives none. A search takes about 57 bytes a
+  cell, so options or a `steps.json` that ask for 100,000 x 100,000 aren't refused, and run until
+  memory is gone.
+- **Should a failed save keep the earlier result?** Here a disk that fills can leave the new grid
+  beside the old picture, with no steps, and the new seed isn't shown. Running the same search again
+  mends it. Writing all three files before replacing any would keep the old ones.
 
 ## Rules that must always hold
 1. Flattening never makes a basin. Each local minimum afterwards was one before, and each basin's
