@@ -119,6 +119,39 @@ test "a folder that can't be made is an error" with scenarios {
   })
 }
 
+const kept_steps = `{"property": "flood", "start": {"seed": 7, "octaves": 1, `
+  + `"window": {"x": 0, "y": 0, "width": 3, "height": 2}}, "steps": []}`
+
+const kept_grid = "9609 9690 9675\n9656 9689 9630\n"
+
+test "a folder in the picture's place costs neither the earlier result nor the new seed"
+    with scenarios {
+  with_tool(() => {
+    write_file("kept/steps.json", kept_steps)
+    write_file("kept/grid.txt", kept_grid)
+    write_file("kept/terrain.ppm/note", "in the way\n")
+    expect run_command("find --property two-sweeps --seed 472 --out kept") == CommandResult {
+      exit_code: 2,
+      stderr: "Seed 472 breaks two-sweeps with 64 x 64 cells and 5 octaves.\n"
+        + "Shrunk in 200 steps to 9 x 8 cells and 1 octave.\n"
+        + "shrink-terrain: \"kept/terrain.ppm\": it's a folder\n",
+    }
+
+    expect read_file("kept/grid.txt") == kept_grid
+    expect run_command("replay kept/steps.json").stdout == kept_grid
+  })
+}
+
+test "a folder in the grid's place doesn't cost the earlier steps" with scenarios {
+  with_tool(() => {
+    write_file("kept/steps.json", kept_steps)
+    write_file("kept/grid.txt/note", "in the way\n")
+    refused = run_command("find --out kept")
+    expect refused.exit_code == 2 and refused.stdout == "" and refused.stderr.contains("grid.txt")
+    expect run_command("replay kept/steps.json").stdout == kept_grid
+  })
+}
+
 test "two searches that save in one folder don't mix their files" with scenarios {
   with_tool(() => check_concurrent("find --seed 1 --width 16", "find --seed 2 --width 16"))
 }

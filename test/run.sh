@@ -29,6 +29,17 @@ for property in raise-pits two-sweeps flood-downhill; do
   expect_text err "breaks $property"
 done
 
+# With no room for the picture, the earlier result stays whole, and the new seed is shown.
+cp -R counterexample earlier
+(
+  ulimit -f 40
+  expect_exit 2 "$PROGRAM" find --property two-sweeps --seed 1000
+)
+diff -r earlier counterexample
+diff /dev/null out
+expect_text err 'Seed 1000 breaks two-sweeps'
+expect_text err '"counterexample/terrain.ppm": '
+
 # Four million cells still shrink to a handful, and replay.
 expect_exit 0 "$PROGRAM" find --width 2000 --height 2000 --out large
 expect_text err '3 x 4 cells and 1 octave'
