@@ -1,6 +1,7 @@
 // These tests run the real main on a simulated machine.
+import file_details
 import server/scenarios {
-  CommandResult, check_concurrent, read_file, read_file_bytes, run_command, write_file,
+  CommandResult, check_concurrent, main_host, read_file, read_file_bytes, run_command, write_file,
 }
 import ./helpers { Drawing, read_grid }
 import ./picture
@@ -98,8 +99,10 @@ test "nothing is saved if the property holds" with scenarios {
   })
 }
 
+const result_names: List<Text> = ["grid.txt", "terrain.ppm", "steps.json"]
+
 fn saved_files() -> List<List<u8>?> {
-  ["grid.txt", "terrain.ppm", "steps.json"].map(name => read_file_bytes("counterexample/{name}"))
+  result_names.map(name => read_file_bytes("counterexample/{name}"))
 }
 
 test "an earlier result is left alone if the property holds" with scenarios {
@@ -116,6 +119,7 @@ test "a folder that can't be made is an error" with scenarios {
     write_file("taken", "")
     refused = run_command("find --out taken")
     expect refused.exit_code == 2 and refused.stdout == "" and refused.stderr.contains("taken")
+    expect refused.stderr.starts_with("Seed 1 breaks raise-pits")
   })
 }
 
@@ -149,6 +153,73 @@ test "a folder in the grid's place doesn't cost the earlier steps" with scenario
     refused = run_command("find --out kept")
     expect refused.exit_code == 2 and refused.stdout == "" and refused.stderr.contains("grid.txt")
     expect run_command("replay kept/steps.json").stdout == kept_grid
+  })
+}
+
+const small_search = "find --width 16 --height 16 --out kept"
+
+// Every file on the machine, so that a working file shows too.
+fn all_files() -> Map<Text, List<u8>> { main_host().edit_disk(disk => copy disk.files) }
+
+fn write_earlier(names: [Text]) {
+  write_file("kept/note", "mine")
+  for name in names { write_file("kept/{name}", "the earlier {name}") }
+}
+
+// Checks that a search which can't save changes nothing, and says what it found and what stopped
+// it.
+fn expect_failed_save(culprit: Str) {
+  earlier = all_files()
+  failed = run_command(small_search)
+  expect all_files() == earlier
+  expect failed.exit_code == 2 and failed.stdout == ""
+  [found, shrunk, problem] = failed.stderr.lines() else panic("not three lines: {failed.stderr}")
+  expect found == "Seed 1 breaks raise-pits with 16 x 16 cells and 5 octaves."
+  expect shrunk.starts_with("Shrunk in ")
+  expect problem.starts_with("shrink-terrain: \"{culprit}\": ")
+}
+
+type Obstacle = folder | empty_folder | read_only | forbidden
+
+test "whatever is in the way of whichever file, a failed save changes nothing" with scenarios {
+  set_time_limit(120s)
+  (name, obstacle) = (each(result_names), each(Obstacle.all))
+  others = each(result_names.filter(other => other != name), [])
+  with_tool(() => {
+    write_earlier(others)
+    path = "kept/{name}"
+    match obstacle {
+      :folder => write_file("{path}/note", "in the way")
+      :empty_folder => main_host().run_function(() => io.make_folders("kept/{name}"))
+      :read_only => {
+        write_file(path, "precious")
+        main_host().run_function(() => file_details.chmod("kept/{name}", 0o444))
+      }
+      :forbidden => main_host().edit_disk(disk => disk.denied.push(path))
+    }
+
+    expect_failed_save(path)
+  })
+}
+
+test "wherever the room runs out, a failed save changes nothing" with scenarios {
+  set_time_limit(120s)
+  (last, earlier) = (each(0..3), each(result_names, []))
+  with_tool(() => {
+    expect run_command("{small_search}-elsewhere").exit_code == 0
+    needed = result_names[..last + 1].sum(name => all_files()["kept-elsewhere/{name}"].size)
+    write_earlier(earlier)
+    main_host().edit_disk(disk => { disk.free_bytes = needed - 1 })
+    expect_failed_save("kept/{result_names[last]}")
+  })
+}
+
+test "a save in a folder that can't be written changes nothing" with scenarios {
+  earlier = each(result_names, [])
+  with_tool(() => {
+    write_earlier(earlier)
+    main_host().run_function(() => file_details.chmod("kept", 0o555))
+    expect_failed_save("kept/grid.txt")
   })
 }
 
