@@ -20,9 +20,6 @@
 - **Should the number of cells have a limit?** SPEC.md gives none. A search takes about 57 bytes a
   cell, so options or a `steps.json` that ask for 100,000 x 100,000 aren't refused, and run until
   memory is gone.
-- **Should a failed save keep the earlier result?** Here a disk that fills can leave the new grid
-  beside the old picture, with no steps, and the new seed isn't shown. Running the same search again
-  mends it. Writing all three files before replacing any would keep the old ones.
 
 ## Rules that must always hold
 1. Flattening never makes a basin. Each local minimum afterwards was one before, and each basin's
@@ -31,10 +28,13 @@
 2. Flattening sets one cell to a neighbour's height, and leaves the others alone.
 3. The terrain still breaks the property after every step that's kept.
 4. No step raises the octave count, the width or the height.
-5. Replaying the saved steps from the seed gives the saved grid exactly.
+5. Replaying the saved steps from the seed gives the saved grid exactly. A saved `steps.json` always
+   replays to the `grid.txt` beside it.
 6. Checking a property never changes the terrain.
 7. The terrain that's shrunk is the first, in the order of seeds, that breaks the property at the
    size and octaves that were asked for. "Held" means that none of the seeds that were tried did.
+8. A save that can't write one of its files leaves the earlier result whole, with no working file
+   beside it, and still shows the seed.
 
 ## Other rules
 - "Smallest" means that when flattening starts, the property would hold with any fewer octaves, or
@@ -48,7 +48,13 @@
 - In `steps.json`, a window is placed in the seed's whole landscape, and a flattened cell is counted
   from the north-west corner of the narrowed grid, from 0.
 - `find` replaces the three files of an earlier result, and leaves them alone if it finds nothing.
-  An interrupted save may leave no `steps.json`, but never one that belongs to another grid.
+- If a run is killed, or the disk breaks just as the files change places, there may be no
+  `steps.json`, but never one that belongs to another grid. There may also be files whose names end
+  in `.shrink-terrain-draft`, which the next save removes.
+- A save needs room for the new files beside the old ones. It fails if any of the three is read-only,
+  or is a folder, even an empty one. A folder that it made for them stays.
+- A file that's replaced keeps its permissions. If `grid.txt` or `terrain.ppm` is a link to another
+  file in the folder, that file is replaced. If `steps.json` is a link, the link itself is.
 - `replay` refuses a step that adds octaves, leaves the window, doesn't lower its cell, or changes
   the octaves or the window after a flattening. It says whether the terrain breaks the property, and
   exits with 0 either way.

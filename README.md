@@ -29,6 +29,9 @@ It also saves three files in `counterexample/`, or in the folder that `--out` na
     out/shrink-terrain find --property two-sweeps --seed 1000 --out valley
     out/shrink-terrain replay valley/steps.json | diff - valley/grid.txt
 
+If one of the three can't be written, they all stay as they were. The summary still gives the seed,
+and the error after it names the file.
+
 `find --help` lists the other options: `--tries`, `--width`, `--height` and `--octaves`. The exit
 code is 0 if a terrain was found or replayed, 1 if the property held for every seed that was tried,
 and 2 for a bad option or file. A terrain of 2,000 x 2,000 cells takes a few seconds and 230 MB.
@@ -70,6 +73,8 @@ Proved, for every run that finishes:
   direction. Cutting two sides at once, or taking several steps at once, might still do better.
 - A search that succeeds has written the shrunk terrain's grid, and a text that reads back as its
   seed and steps. Replaying those gives exactly that terrain, and `replay` prints its grid.
+- The summary is printed before a save begins, and no earlier file is removed or replaced until all
+  three new ones have been written beside them.
 - A step is refused if it adds octaves, leaves the window, doesn't lower its cell, or changes the
   octaves or the window after a flattening. No other step is.
 
@@ -91,5 +96,7 @@ Only tested:
   plain version of the property fails.
 - Reading the options, the messages, which file gets which name, and what reaches the disk,
   including when a save is interrupted or two run at once.
+- That a save notices in time when there's no room, a file may not be replaced or a folder has its
+  name, and then leaves no working file.
 
 Indexes and arithmetic that aren't proved safe are checked at run time, as is the range of the noise.

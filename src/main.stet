@@ -53,6 +53,9 @@ fn find(search: Search) -> u8 {
       and smallest.is_smallest(trail.specimen, terrain => named.holds(terrain))
   }
 
+  // The seed is shown first, so that it's known even if the save fails.
+  claim before saved.save(_, named, trail) { io.print_error(summary(named, trail)) called }
+
   // It only ends without saving if the property held for every seed, and then it exits with 1.
   claim if succeeds and result == 0 { saved.save returned _ }
   claim if succeeds and result != 0 {
@@ -72,9 +75,9 @@ fn find(search: Search) -> u8 {
     return 1
   }
 
+  io.print_error(summary(property, trail))
   folder: Path = if search.out is some(named) { named.path() } else { "counterexample" }
   saved.save(folder, property, trail)
-  io.print_error(summary(property, trail))
   io.write_stdout(trail.specimen.terrain.grid_text())
   0
 }

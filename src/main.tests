@@ -223,6 +223,51 @@ test "a save in a folder that can't be written changes nothing" with scenarios {
   })
 }
 
+fn make_link(name: Str, target: Path) {
+  main_host().run_function(() => file_details.make_symlink(target, "kept/{name}"))
+}
+
+test "a save follows a link to the grid, and replaces a link to other steps" with scenarios {
+  has_target = each(true, false)
+  with_tool(() => {
+    write_earlier(if has_target { ["linked"] } else { [] })
+    write_file("other.json", kept_steps)
+    make_link("grid.txt", "linked")
+    make_link("steps.json", "../other.json")
+    found = run_command(small_search)
+    expect found.exit_code == 0 and read_file("kept/linked") == found.stdout
+    expect read_file("other.json") == kept_steps
+    expect run_command("replay kept/steps.json").stdout == found.stdout
+  })
+}
+
+test "a save that would put the picture in the grid's file changes nothing" with scenarios {
+  with_tool(() => {
+    write_earlier(["grid.txt", "steps.json"])
+    make_link("terrain.ppm", "grid.txt")
+    expect_failed_save("kept/terrain.ppm")
+  })
+}
+
+test "a save keeps a private file private" with scenarios {
+  with_tool(() => {
+    write_earlier(result_names)
+    main_host().run_function(() => file_details.chmod("kept/grid.txt", 0o600))
+    expect run_command(small_search).exit_code == 0
+    expect main_host().run_function(() => file_details.metadata("kept/grid.txt", false))?.mode
+      == 0o600
+  })
+}
+
+test "a save clears away the drafts of a run that was killed" with scenarios {
+  with_tool(() => {
+    write_earlier(result_names.map(name => "{name}.shrink-terrain-draft"))
+    expect run_command(small_search).exit_code == 0
+    expect all_files().keys().sorted()
+      == ["kept/grid.txt", "kept/note", "kept/steps.json", "kept/terrain.ppm"]
+  })
+}
+
 test "two searches that save in one folder don't mix their files" with scenarios {
   with_tool(() => check_concurrent("find --seed 1 --width 16", "find --seed 2 --width 16"))
 }
