@@ -179,7 +179,7 @@ fn expect_failed_save(culprit: Str) {
   expect problem.starts_with("shrink-terrain: \"{culprit}\": ")
 }
 
-type Obstacle = folder | empty_folder | read_only | forbidden
+type Obstacle = folder | empty_folder | read_only | forbidden | colleagues
 
 test "whatever is in the way of whichever file, a failed save changes nothing" with scenarios {
   set_time_limit(120s)
@@ -196,6 +196,15 @@ test "whatever is in the way of whichever file, a failed save changes nothing" w
         main_host().run_function(() => file_details.chmod("kept/{name}", 0o444))
       }
       :forbidden => main_host().edit_disk(disk => disk.denied.push(path))
+      // As in /tmp, it can be written but not replaced.
+      :colleagues => {
+        write_file(path, "theirs")
+        main_host().run_function(() => {
+          file_details.chmod("kept/{name}", 0o666)
+          file_details.chown("kept/{name}", 2000, none)
+          file_details.chmod("kept", 0o1777)
+        })
+      }
     }
 
     expect_failed_save(path)
