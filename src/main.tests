@@ -340,6 +340,34 @@ test "replay refuses a file that's damaged or missing" with scenarios {
   })
 }
 
+// Checks that a command is refused for a terrain of this size, and touches no file or folder.
+fn expect_too_large(command: Str, width: Int, height: Int) {
+  changes = main_host().edit_disk(disk => disk.changes_tried)
+  expect run_command(command) == CommandResult {
+    exit_code: 2,
+    stderr: "shrink-terrain: {width} x {height} cells is too large: "
+      + "a terrain may have at most 25,000,000\n",
+  }
+
+  expect main_host().edit_disk(disk => disk.changes_tried) == changes
+}
+
+test "find refuses more than 25,000,000 cells" with scenarios {
+  (width, height) = each((5001, 5000), (100_000, 100_000), (10_000_000, 10_000_000))
+  with_tool(
+    () => expect_too_large("find --width {width} --height {height} --tries 1", width, height)
+  )
+}
+
+test "replay refuses to start from more than 25,000,000 cells, even to narrow them" with scenarios {
+  (width, height) = each((3, 8_333_334), (100_000, 100_000))
+  steps = each("", `{"narrow":{"x":0,"y":0,"width":3,"height":2}}`)
+  with_tool(() => {
+    write_file("huge.json", recipe(steps, window: "\{\"width\":{width},\"height\":{height}}"))
+    expect_too_large("replay huge.json", width, height)
+  })
+}
+
 test "however a save is cut short, saved steps belong to the grid and picture beside them"
     with scenarios {
   set_time_limit(120s)
