@@ -5,6 +5,10 @@ import json { Json }
 pub const max_side = 10_000_000
 pub type Side = Int where 1 <= it <= max_side
 
+// Memory grows with the number of cells, so a slip in an option or a file could otherwise take it
+// all.
+pub const max_cells = 25_000_000
+
 // Generated ground spans ten metres.
 pub const max_elevation = 10_000
 pub type Millimetres = Int where 0 <= it <= max_elevation
@@ -36,10 +40,12 @@ pub type Terrain {
   pub readonly rows: List<List<Millimetres>>,
 }
   claim @rows.size == @height and every row in @rows { row.size == @width }
+  claim @width * @height <= max_cells
 
 pub Terrain is Equal
 
 pub fn Terrain.filled_by(width: Side, height: Side, elevation: fn(Cell) -> Millimetres) -> Terrain {
+  proved require width * height <= max_cells
   claim result.width == width and result.height == height
 
   var rows = List<List<Millimetres>>()
