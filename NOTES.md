@@ -17,9 +17,6 @@
   touches. Keeping the cause would need each property to say how it failed.
 - **Is a routine that panics a counterexample?** Here it ends the run with exit code 101, and the
   seed isn't shown. It could count as a failure, and be shrunk like any other.
-- **Should the number of cells have a limit?** SPEC.md gives none. A search takes about 57 bytes a
-  cell, so options or a `steps.json` that ask for 100,000 x 100,000 aren't refused, and run until
-  memory is gone.
 
 ## Rules that must always hold
 1. Flattening never makes a basin. Each local minimum afterwards was one before, and each basin's
@@ -35,6 +32,7 @@
    size and octaves that were asked for. "Held" means that none of the seeds that were tried did.
 8. A save that can't write one of its files leaves the earlier result whole, with no working file
    beside it, and still shows the seed.
+9. No option or file makes the program generate a terrain of more than 25,000,000 cells.
 
 ## Other rules
 - "Smallest" means that when flattening starts, the property would hold with any fewer octaves, or
@@ -42,8 +40,9 @@
   lowered to any neighbour. Two sides at once, several steps at once or another seed may do better.
 - Seeds are tried in order from `--seed`, which is 1 unless it's given, so a search always repeats.
   The seed after the largest is 0.
-- Heights are from 0 to 10,000 mm. The noise allows 32 octaves and 10,000,000 cells a side. The
-  number of cells is limited only by memory.
+- Heights are from 0 to 10,000 mm. The noise allows 32 octaves and 10,000,000 cells a side.
+- A terrain that's too large is refused before any file or folder is touched. `replay` judges the size
+  that the file starts from, even if its steps narrow it or an earlier version saved it.
 - The finest octaves are the ones that are dropped.
 - In `steps.json`, a window is placed in the seed's whole landscape, and a flattened cell is counted
   from the north-west corner of the narrowed grid, from 0.

@@ -34,7 +34,11 @@ and the error after it names the file.
 
 `find --help` lists the other options: `--tries`, `--width`, `--height` and `--octaves`. The exit
 code is 0 if a terrain was found or replayed, 1 if the property held for every seed that was tried,
-and 2 for a bad option or file. A terrain of 2,000 x 2,000 cells takes a few seconds and 230 MB.
+and 2 for a bad option or file.
+
+A terrain may have at most 25,000,000 cells, counted as width times height, and both commands refuse
+a larger one. At 5,000 x 5,000, a search that finds a failure takes from 10 seconds to a minute, and
+about 1.8 GB of memory. A tall, thin terrain of as many cells takes about 2.4 GB.
 
 ## Properties
 
@@ -62,6 +66,8 @@ Proved, for every run that finishes:
 - The search starts with the seed, size and octaves that the options give, and shrinks the first
   seed in order whose terrain breaks the chosen property. If it finds none, the property held for
   all of the `--tries` seeds, and nothing is written.
+- No terrain of more than 25,000,000 cells is ever generated. `find` fails for a larger size without
+  searching or saving, and `replay` prints no grid for a file that starts from one.
 - The property fails on the generated terrain and after every step that's kept.
 - No step raises the octave count, the width or the height.
 - Flattening lowers one cell to a neighbour's height and changes no other.

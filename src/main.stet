@@ -56,6 +56,11 @@ fn find(search: Search) -> u8 {
   // The seed is shown first, so that it's known even if the save fails.
   claim before saved.save(_, named, trail) { io.print_error(summary(named, trail)) called }
 
+  // A size that's over the limit is refused, with no search, no files and no grid.
+  claim if search.width * search.height > 25_000_000 {
+    fails and shrink.find never called and saved.save never called and io.write_stdout never called
+  }
+
   // It only ends without saving if the property held for every seed, and then it exits with 1.
   claim if succeeds and result == 0 { saved.save returned _ }
   claim if succeeds and result != 0 {
@@ -70,6 +75,7 @@ fn find(search: Search) -> u8 {
 
   Search { property, seed, tries, width, height, octaves, .. } = search
   first = Source { seed, octaves, window: Window { width, height } }
+  first.check_size()
   trail = shrink.find(first, tries, terrain => property.holds(terrain)) else {
     io.print_error("{property.label()} held for {tries.with_noun("terrain", "terrains")}.")
     return 1

@@ -1,7 +1,8 @@
 // Generates terrains from seeded noise. The same source always gives the same terrain.
 import json { Json }
+import system
 import extra/perlin
-import ./terrain { Cell, Millimetres, Side, Terrain, max_elevation, max_side }
+import ./terrain { Cell, Millimetres, Side, Terrain, max_cells, max_elevation, max_side }
 
 // The distance between hilltops in the first octave, in cells. Each further octave halves it.
 // Saved steps only replay while this and `elevation` stay as they are.
@@ -26,7 +27,29 @@ pub fn Window.contains(self, inner: Window) -> Bool {
 
 pub data Source is Json { seed: u64, octaves: Octaves, window: Window }
 
+pub fn Source.fits(self) -> Bool { @window.width * @window.height <= max_cells }
+
+pub data TooLarge { width: Side, height: Side }
+
+pub TooLarge is Shown {
+  fn text(self) -> LogLine {
+    limit = system.unquoted_line(max_cells.with_commas())
+    "{@width} x {@height} cells is too large: a terrain may have at most {limit}"
+  }
+}
+
+// The limit isn't a `where` on Source, so that a file that's over it can be read, and its size
+// shown.
+pub fn Source.check_size(self) {
+  claim fails == (@window.width * @window.height > 25_000_000)
+
+  if not @fits() {
+    fail TooLarge { width: @window.width, height: @window.height }
+  }
+}
+
 pub fn Source.generate(self) -> Terrain {
+  proved require @fits()
   claim result.width == @window.width and result.height == @window.height
 
   noise = perlin.Noise { grid_spacing: hill_spacing, seed: @seed, octaves: @octaves }
@@ -35,8 +58,11 @@ pub fn Source.generate(self) -> Terrain {
   })
 }
 
-// The terrain, for claims. It's optional so that a proof can read a call that panics as none.
-pub fn Source.ground(self) -> Terrain? { @generate() }
+// The terrain, for claims. It's none if it's too large, and a proof reads a call that panics as
+// none.
+pub fn Source.ground(self) -> Terrain? {
+  if @fits() { @generate() } else { none }
+}
 
 // Samples the middle of the cell.
 fn elevation(noise: perlin.Noise, cell: Cell) -> Millimetres {

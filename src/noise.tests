@@ -51,6 +51,15 @@ test "a window shows the same ground as a larger one" (
   }
 }
 
+test "25,000,000 cells are allowed in any shape, and one more row or column isn't" {
+  (width, height) = each((5000, 5000), (4, 6_250_000), (6_250_000, 4))
+  window = Window { x: 7, y: 7, width, height }
+  Source { seed: 1, octaves: 1, window }.check_size()
+  for larger in [Window { ..window, width: width + 1 }, Window { ..window, height: height + 1 }] {
+    expect Source { seed: 1, octaves: 1, window: larger }.check_size() fails TooLarge { .. }
+  }
+}
+
 test "the furthest cell has a height at the finest octave" (seed: u64) {
   corner = Window { x: 9_999_999, y: 9_999_999, width: 1, height: 1 }
   expect generate(seed, 32, corner).cells().size == 1

@@ -46,6 +46,7 @@ pub spec fn is_first_failure(
 // Tries `first` and then the seeds after it, and shrinks the first terrain that breaks the
 // property. Returns none if it holds for all of them.
 pub fn find(first: Source, tries: Int, holds: readonly fn(Terrain) -> Bool) -> Trail? {
+  proved require first.fits()
   claim if result is none { holds_for_seeds(first, tries, holds) }
   claim if result is some(trail) { is_first_failure(trail.start, first, tries, holds) }
   claim if result is some(trail) { fails_throughout(trail, holds) }
@@ -69,6 +70,7 @@ pub fn find(first: Source, tries: Int, holds: readonly fn(Terrain) -> Bool) -> T
 // Searching and shrinking end, whichever terrains break the property. This is only here for its
 // claim, which on `find` would ask the same proof of each routine that's added as a property.
 pub fn find_among(first: Source, tries: Int, failing: [Terrain]) -> Trail? {
+  proved require first.fits()
   claim terminates
 
   find(first, tries, terrain => not failing.has(terrain))

@@ -34,6 +34,7 @@ pub type Specimen {
 pub Specimen is Equal
 
 pub fn Specimen.new(source: Source) -> Specimen {
+  proved require source.fits()
   claim result.source == source and not result.is_flattened
 
   Specimen { source, terrain: source.generate(), is_flattened: false }
@@ -124,8 +125,10 @@ pub proof fn flattening_adds_no_basin(start: Source, steps: [Step], count: Size)
   }
 }
 
-// The result is optional so that a proof can read a call that panics as none.
-pub fn generated(start: Source) -> Specimen? { Specimen(start) }
+// The result is none if `start` is too large, and a proof reads a call that panics as none.
+pub fn generated(start: Source) -> Specimen? {
+  if start.fits() { Specimen(start) } else { none }
+}
 
 // A specimen, with the steps that led to it.
 pub type Trail {
@@ -136,6 +139,7 @@ pub type Trail {
   claim outcome(@start, @steps) == @specimen
 
 pub fn Trail.new(start: Source) -> Trail {
+  proved require start.fits()
   claim result.start == start and result.steps.is_empty()
 
   Trail { start, steps: [], specimen: Specimen(start) }
@@ -161,6 +165,7 @@ pub fn replay(start: Source, steps: [Step]) -> Specimen {
   claim succeeds == (outcome(start, steps) is not none)
   claim if succeeds { result == outcome(start, steps) }
 
+  start.check_size()
   var specimen = Specimen(start)
   for index, step in steps {
     invariant outcome(start, steps[..index]) == specimen

@@ -40,8 +40,8 @@ diff /dev/null out
 expect_text err 'Seed 1000 breaks two-sweeps'
 expect_text err '"counterexample/terrain.ppm": '
 
-# Four million cells still shrink to a handful, and replay.
-expect_exit 0 "$PROGRAM" find --width 2000 --height 2000 --out large
+# The most cells that are allowed still shrink to a handful, and replay.
+expect_exit 0 "$PROGRAM" find --width 5000 --height 5000 --out large
 expect_text err '3 x 4 cells and 1 octave'
 expect_exit 0 "$PROGRAM" replay large/steps.json
 diff out large/grid.txt
