@@ -1,22 +1,10 @@
 # Notes
 
 ## Open questions
-- **What is a local minimum?** SPEC.md doesn't say how ties count, and flattening makes ties. Here
-  it's a cell that's lower than all of its (up to eight) neighbours, even on the edge. That alone
-  would let a basin with a flat floor appear, so rule 1 covers those separately. A floor that's
-  already there may grow wider.
-- **Setting a cell to a neighbour's height can make a basin,** though SPEC.md reads as if it never
-  does: raising a cell can dam the cell that drained through it. So cells are only lowered.
-- **Which terrain is "the original" whose basins may not be added to?** Here it's the one that
-  flattening starts from. Dropping an octave changes every height, and so moves the basins.
-- **May the window narrow again after flattening?** SPEC.md puts narrowing first, so it doesn't.
-  Cropping afterwards would help 78 of the first 3,000 `two-sweeps` seeds, and would take seed 39
-  from 20 x 19 cells to 20 x 4.
-- **Must the shrunk terrain fail for the same reason as the first?** Here any failure counts. So
-  `flood-downhill` shrinks to 3 x 3 level cells, a flat that flattening made and that the fill never
-  touches. Keeping the cause would need each property to say how it failed.
-- **Is a routine that panics a counterexample?** Here it ends the run with exit code 101, and the
-  seed isn't shown. It could count as a failure, and be shrunk like any other.
+- **Should a save undo its renames if a later one is refused?** It finds out beforehand whether each
+  file can be written. A refusal that only shows as the files change places counts as a disk that
+  breaks then, so `steps.json` may be lost. That takes a file that's a mount point, or a group's
+  sticky folder in which `steps.json` is yours and another of the three is a colleague's.
 
 ## Rules that must always hold
 1. Flattening never makes a basin. Each local minimum afterwards was one before, and each basin's
@@ -35,6 +23,14 @@
 9. No option or file makes the program generate a terrain of more than 25,000,000 cells.
 
 ## Other rules
+- A local minimum is a cell that's strictly lower than all of its (up to eight) neighbours, even on
+  the edge. Rule 1 covers flat floors too. A floor that's already there may grow wider.
+- Cells are only lowered, since raising one can dam the cell that drained through it.
+- "The original", whose basins may not be added to, is the terrain that flattening starts from.
+- The window doesn't narrow again after flattening.
+- Any failure of the property counts while shrinking, so 3 x 3 level cells is a right answer for
+  `flood-downhill`.
+- A panic in a routine that's built in ends the run with exit code 101, and isn't a counterexample.
 - "Smallest" means that when flattening starts, the property would hold with any fewer octaves, or
   with any number of rows or columns cut off any one side. At the end, it would hold with any cell
   lowered to any neighbour. Two sides at once, several steps at once or another seed may do better.
