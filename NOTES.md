@@ -37,8 +37,8 @@
 - Seeds are tried in order from `--seed`, which is 1 unless it's given, so a search always repeats.
   The seed after the largest is 0.
 - Heights are from 0 to 10,000 mm. The noise allows 32 octaves and 10,000,000 cells a side.
-- A terrain that's too large is refused before any file or folder is touched. `replay` judges the size
-  that the file starts from, even if its steps narrow it or an earlier version saved it.
+- A terrain that's too large is refused before any file or folder is touched. `replay` judges the
+  size that the file starts from, even if its steps narrow it or an earlier version saved it.
 - The finest octaves are the ones that are dropped.
 - In `steps.json`, a window is placed in the seed's whole landscape, and a flattened cell is counted
   from the north-west corner of the narrowed grid, from 0.
@@ -46,8 +46,8 @@
 - If a run is killed, or the disk breaks just as the files change places, there may be no
   `steps.json`, but never one that belongs to another grid. There may also be files whose names end
   in `.shrink-terrain-draft`, which the next save removes.
-- A save needs room for the new files beside the old ones. It fails if any of the three is read-only,
-  or is a folder, even an empty one. A folder that it made for them stays.
+- A save needs room for the new files beside the old ones. It fails if any of the three is
+  read-only, or is a folder, even an empty one. A folder that it made for them stays.
 - A file that's replaced keeps its permissions. If `grid.txt` or `terrain.ppm` is a link to another
   file in the folder, that file is replaced. If `steps.json` is a link, the link itself is.
 - `replay` refuses a step that adds octaves, leaves the window, doesn't lower its cell, or changes

@@ -79,8 +79,8 @@ Proved, for every run that finishes:
   direction. Cutting two sides at once, or taking several steps at once, might still do better.
 - A search that succeeds has written the shrunk terrain's grid, and a text that reads back as its
   seed and steps. Replaying those gives exactly that terrain, and `replay` prints its grid.
-- The summary is printed before a save begins, and no earlier file is removed or replaced until all
-  three new ones have been written beside them.
+- The summary is printed before a save begins. The save doesn't remove the earlier steps, or move
+  any new file into place, until it has written drafts of all three.
 - A step is refused if it adds octaves, leaves the window, doesn't lower its cell, or changes the
   octaves or the window after a flattening. No other step is.
 
@@ -103,6 +103,6 @@ Only tested:
 - Reading the options, the messages, which file gets which name, and what reaches the disk,
   including when a save is interrupted or two run at once.
 - That a save notices in time when there's no room, a file may not be replaced or a folder has its
-  name, and then leaves no working file.
+  name. It then leaves the earlier files as they were, and no draft.
 
 Indexes and arithmetic that aren't proved safe are checked at run time, as is the range of the noise.
