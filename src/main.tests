@@ -3,6 +3,7 @@ import file_details
 import server/scenarios {
   CommandResult, check_concurrent, main_host, read_file, read_file_bytes, run_command, write_file,
 }
+import sim { FaultKind }
 import ./helpers { Drawing, read_grid }
 import ./picture
 import ./plain
@@ -368,14 +369,14 @@ test "replay refuses to start from more than 25,000,000 cells, even to narrow th
   })
 }
 
-test "however a save is cut short, saved steps belong to the grid and picture beside them"
-    with scenarios {
-  set_time_limit(120s)
+// However a save is cut short, saved steps belong to the grid and picture beside them. There are
+// too many faults for one test to try them all.
+fn expect_steps_match_after_fault(only: [FaultKind] = FaultKind.all, except: [FaultKind] = []) {
   with_tool(() => {
     expect run_command("find --seed 1 --width 16 --height 16").exit_code == 0
     earlier = read_file("counterexample/grid.txt")
     earlier_picture = read_file_bytes("counterexample/terrain.ppm")
-    second = simulate(() => run_command("find --seed 2 --width 16 --height 16"))
+    second = simulate(only, except, work: () => run_command("find --seed 2 --width 16 --height 16"))
 
     grid = read_file("counterexample/grid.txt")
     has_steps = read_file("counterexample/steps.json") is not none
@@ -386,4 +387,19 @@ test "however a save is cut short, saved steps belong to the grid and picture be
       expect ppm is not none and (ppm == earlier_picture) == (grid == earlier)
     }
   })
+}
+
+test "saved steps belong to their grid after a kill" with scenarios {
+  set_time_limit(120s)
+  expect_steps_match_after_fault(only: [:crash])
+}
+
+test "saved steps belong to their grid after a power cut" with scenarios {
+  set_time_limit(120s)
+  expect_steps_match_after_fault(only: [:power_loss])
+}
+
+test "saved steps belong to their grid after any other fault" with scenarios {
+  set_time_limit(120s)
+  expect_steps_match_after_fault(except: [:crash, :power_loss])
 }
