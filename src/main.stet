@@ -1,6 +1,8 @@
 // The command line, and all that the program reads and prints.
 import cli
 import io
+import unix
+import ./checker { CantRun, Checker }
 import ./drainage { Property }
 import ./noise { Octaves, Source, Window }
 import ./saved
@@ -11,10 +13,12 @@ import ./terrain { Side }
 
 // Finds noise terrains that break a drainage property, and shrinks them.
 type Command =
-  | find(Search)             // search for a counterexample, and save the smallest
-  | replay(steps: cli.File)  // make a saved terrain again from its steps.json, and print it
+  | find(Search)  // search for a counterexample, and save the smallest
+  // make a saved terrain again from its steps.json, and print it
+  | replay(steps: cli.File, Recheck)
 
 type Tries = Int where it >= 1
+type Milliseconds = Int where it >= 1
 
 data Search {
   out: cli.File?,                    // the folder to save in (counterexample by default)
@@ -26,12 +30,23 @@ data Search {
   octaves: Octaves = 5,              // layers of noise in each generated terrain
 }
 
+data Recheck {
+  check: Text?,            // a shell command that reads the grid, and exits with 0 if it passes
+  timeout: Milliseconds?,  // how long the check may take (10000 by default)
+} where timeout is none or check is not none, "--timeout needs --check"
+
 Command is cli.Cli
 Search is cli.Cli { out as "-o --out DIR", property as "--property" }
+Recheck is cli.Cli { check as "--check COMMAND", timeout as "--timeout MS" }
 
-// Every file is written by `saved.save`, which `find` below has a rule for.
-claim never uses files except [files.read, saved.save]
+// Every file is written by `saved.save`, which `find` below has a rule for. Starting a checker
+// counts as using files too.
+claim never uses files except [files.read, saved.save, Checker.check]
 claim never uses saved.save except [find]
+
+fn checker_for(command: Str, timeout: Milliseconds?) -> Checker {
+  Checker { command, timeout: Duration.from_ms(timeout else 10_000) }
+}
 
 // The first terrain that the options ask for.
 spec fn requested(search: Search) -> Source {
@@ -99,7 +114,7 @@ fn extent(source: Source) -> Text {
   "{source.window.width} x {source.window.height} cells and {octaves}"
 }
 
-fn replay(steps_file: Path) -> u8 {
+fn replay(steps_file: Path, recheck: Recheck) -> u8 {
   // It prints the grid that the file's steps lead to, and no other.
   claim if succeeds { io.write_stdout returned _ }
   claim before io.write_stdout(printed) {
@@ -110,20 +125,38 @@ fn replay(steps_file: Path) -> u8 {
   }
 
   recipe = saved.Recipe.parse(io.read(steps_file))
-  property = recipe.property
   terrain = steps.replay(recipe.start, recipe.steps).terrain
-  verdict = if property.holds(terrain) { "doesn't break" } else { "breaks" }
-  io.print_error("This terrain {verdict} {property.label()}.")
+  if recheck.check is some(command) {
+    answer = checker_for(command, recheck.timeout).check(terrain)
+    io.print_error(match answer.failure {
+      some(failure) => "This terrain breaks the check ({failure.label()})."
+      none => "This terrain doesn't break the check."
+    })
+
+    show_errors(answer.errors)
+  } else {
+    verdict = if recipe.property.holds(terrain) { "doesn't break" } else { "breaks" }
+    io.print_error("This terrain {verdict} {recipe.property.label()}.")
+  }
+
   io.write_stdout(terrain.grid_text())
   0
+}
+
+// Passes on a checker's standard error as it was written, since it needn't be text.
+fn show_errors(errors: [u8]) {
+  if errors.is_empty() { return }
+  _ = Stderr.write(if errors.ends_with("\n") { errors } else { concat([errors, "\n"]) })
 }
 
 fn main() -> u8 {
   command = cli.read<Command>("shrink-terrain") catch e { return cli.report(e) }
   match command {
     :find(search) => find(search)
-    :replay(file) => replay(file.path())
+    :replay(file, recheck) => replay(file.path(), recheck)
   } catch e {
-    io.report(2, "shrink-terrain: {e}")
+    code = io.report(2, "shrink-terrain: {e}")
+    if e is CantRun(problem) { show_errors(problem.errors) }
+    code
   }
 }

@@ -1,0 +1,100 @@
+// These tests run the real main on a simulated machine, where the checker plays a script. Real
+// checkers are in test/checker.sh.
+import exec { Script }
+import sim
+import server/scenarios { CommandResult, run_command, write_file }
+import ./main
+
+with scenarios
+
+const old_steps =
+  `{"property":"flood","start":{"seed":1,"octaves":5,"window":{"width":3,"height":2}},`
+    + `"steps":[{"flatten":{"cell":{"x":2,"y":0},"toward":"south-west"}}]}`
+
+const old_grid = "1735 2117 1833\n2010 1833 2152\n"
+
+fn with_tool(scene: fn()) {
+  scenarios.run(main.main, autostart: false, () => {
+    write_file("old.json", old_steps)
+    scene()
+  })
+}
+
+// Has the next checks end with these exit codes, and each print its number, from 1, as an error.
+fn answer_with(codes: [Int]) {
+  for index, code in codes {
+    script = Script { code, steps: [:read_to_end, :stderr("check {index + 1}\n")] }
+    Exec.register_once("sh", script)
+  }
+}
+
+test "replay --check gives the checker the final grid once, and reports its verdict" {
+  (code, verdict) = each(
+    (0, "doesn't break the check"),
+    (1, "breaks the check (exit code 1)"),
+    (125, "breaks the check (exit code 125)"),
+    (128, "breaks the check (exit code 128)"),
+    (255, "breaks the check (exit code 255)"),
+  )
+  with_tool(() => {
+    answer_with([code])
+    expect run_command("replay old.json --check 'mine --fast'")
+      == CommandResult { stdout: old_grid, stderr: "This terrain {verdict}.\ncheck 1\n" }
+    expect Exec.calls == [["sh", "-c", "--", "mine --fast"]] and Exec.stdin_of(0) == old_grid
+  })
+}
+
+test "a check has ten seconds, or the time that's given" {
+  sim.set_max_delay(0ms)  // Otherwise a millisecond is over before the fake has written anything.
+  (option, time, kind) = each(
+    ("", 9990ms, "exit code 3"),
+    ("", 10_010ms, "timed out"),
+    ("--timeout 1", 10ms, "timed out"),
+    ("--timeout 60000", 59s, "exit code 3"),
+  )
+  with_tool(() => {
+    Exec.register("sh", Script { code: 3, steps: [:stderr("so far"), :sleep(time)] })
+    expect run_command("replay old.json --check mine {option}") == CommandResult {
+      stdout: old_grid,
+      stderr: "This terrain breaks the check ({kind}).\nso far\n",
+    }
+  })
+}
+
+test "only the last 2,000 bytes of a checker's errors are shown, and none of its output" {
+  last = "é".repeat(999) + "!\n"
+  with_tool(() => {
+    steps: List<exec.ScriptStep> = [:stderr("x".repeat(5000)), :stdout("noise\n"), :stderr(last)]
+    Exec.register("sh", Script { steps })
+    expect run_command("replay old.json --check mine")
+      == CommandResult { stdout: old_grid, stderr: "This terrain doesn't break the check.\n{last}" }
+  })
+}
+
+test "replay names a checker that can't be run, and prints no grid" {
+  code = each(126, 127)
+  with_tool(() => {
+    answer_with([code])
+    expect run_command("replay old.json --check ./mine") == CommandResult {
+      exit_code: 2,
+      stderr: "shrink-terrain: can't run `./mine`: exit code {code}\ncheck 1\n",
+    }
+  })
+}
+
+test "a shell that won't start isn't a failure of the terrain" {
+  with_tool(() => {
+    Exec.only_scripts = true
+    refused = run_command("replay old.json --check ./mine")
+    expect refused.exit_code == 2 and refused.stdout == ""
+    expect refused.stderr.starts_with("shrink-terrain: can't run `./mine`: ")
+  })
+}
+
+test "replay refuses a timeout that's too short, or has no checker" {
+  options = each("--timeout 5", "--check mine --timeout 0")
+  with_tool(() => {
+    refused = run_command("replay old.json {options}")
+    expect refused.exit_code == 2 and refused.stdout == "" and refused.stderr.contains("--timeout")
+  })
+}
