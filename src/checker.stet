@@ -1,5 +1,6 @@
 // Runs the user's own command on a terrain, and says what came of it.
 import exec
+import json { Json }
 import system
 import ./terrain { Terrain }
 
@@ -11,6 +12,8 @@ pub type FailingCode = Int where 1 <= it <= 255 and it != 126 and it != 127
 
 // A kind of failure.
 pub type Failure = exit_code(FailingCode) | timed_out
+
+pub Failure is Json { casing = :kebab }
 
 pub fn Failure.label(self) -> Text {
   match self {

@@ -98,3 +98,55 @@ test "replay refuses a timeout that's too short, or has no checker" {
     expect refused.exit_code == 2 and refused.stdout == "" and refused.stderr.contains("--timeout")
   })
 }
+
+// The same steps, with these members in place of the property.
+fn write_steps(members: Str) {
+  write_file("steps.json", old_steps.replace(`"property":"flood",`, members))
+}
+
+test "replay says which kind was recorded, and runs nothing" {
+  (failure, kind) = each((`{"exit-code":3}`, "exit code 3"), (`"timed-out"`, "timed out"))
+  with_tool(() => {
+    write_steps(`"failure":` + "{failure},")
+    expect run_command("replay steps.json") == CommandResult {
+      stdout: old_grid,
+      stderr: "This terrain was recorded as breaking the check ({kind}), and wasn't checked again.\n",
+    }
+
+    expect Exec.calls.is_empty()
+  })
+}
+
+test "replay --check goes by the checker, and not by the kind that was recorded" {
+  with_tool(() => {
+    answer_with([4])
+    write_steps(`"failure":{"exit-code":3},`)
+    expect run_command("replay --check mine steps.json") == CommandResult {
+      stdout: old_grid,
+      stderr: "This terrain breaks the check (exit code 4).\ncheck 1\n",
+    }
+  })
+}
+
+test "replay refuses a file that doesn't record one property or one possible failure" {
+  members = each(
+    "",
+    `"property":"flood","failure":"timed-out",`,
+    `"failure":{"exit-code":0},`,
+    `"failure":{"exit-code":127},`,
+    `"failure":{"exit-code":256},`,
+  )
+  with_tool(() => {
+    write_steps(members)
+    refused = run_command("replay steps.json")
+    expect refused.exit_code == 2 and refused.stdout == "" and refused.stderr.contains("failure")
+  })
+}
+
+test "a file that names a command is refused, and nothing is run" {
+  (name, options) = (each("check", "command"), each("", "--check mine"))
+  with_tool(() => {
+    write_steps(`"failure":"timed-out",` + "\"{name}\":\"theirs\",")
+    expect run_command("replay steps.json {options}").exit_code == 2 and Exec.calls.is_empty()
+  })
+}

@@ -5,7 +5,7 @@ import unix
 import ./checker { CantRun, Checker }
 import ./drainage { Property }
 import ./noise { Octaves, Source, Window }
-import ./saved
+import ./saved { Broken }
 import ./shrink
 import ./smallest
 import ./steps { Trail }
@@ -56,8 +56,9 @@ spec fn requested(search: Search) -> Source {
 
 fn find(search: Search) -> u8 {
   // What's saved was shrunk from the first terrain that breaks the chosen property, and breaks it.
-  claim before saved.save(_, named, trail) {
-    named == search.property
+  claim before saved.save(_, broken, trail, _) {
+    broken is :property(named)
+      and named == search.property
       and shrink.is_first_failure(
         trail.start,
         requested(search),
@@ -69,7 +70,7 @@ fn find(search: Search) -> u8 {
   }
 
   // The seed is shown first, so that it's known even if the save fails.
-  claim before saved.save(_, named, trail) { io.print_error(summary(named, trail)) called }
+  claim before saved.save(_, broken, trail, _) { io.print_error(summary(broken, trail)) called }
 
   // A size that's over the limit is refused, with no search, no files and no grid.
   claim if search.width * search.height > 25_000_000 {
@@ -96,16 +97,17 @@ fn find(search: Search) -> u8 {
     return 1
   }
 
-  io.print_error(summary(property, trail))
+  io.print_error(summary(:property(property), trail))
   folder: Path = if search.out is some(named) { named.path() } else { "counterexample" }
-  saved.save(folder, property, trail)
-  io.write_stdout(trail.specimen.terrain.grid_text())
+  terrain = trail.specimen.terrain
+  saved.save(folder, :property(property), trail, Set.of(property.faulty_cells(terrain)))
+  io.write_stdout(terrain.grid_text())
   0
 }
 
-fn summary(property: Property, trail: Trail) -> Text {
+fn summary(broken: Broken, trail: Trail) -> Text {
   step_count = trail.steps.size.with_noun("step", "steps")
-  "Seed {trail.start.seed} breaks {property.label()} with {extent(trail.start)}.\n"
+  "Seed {trail.start.seed} breaks {broken.label()} with {extent(trail.start)}.\n"
     + "Shrunk in {step_count} to {extent(trail.specimen.source)}."
 }
 
@@ -129,14 +131,17 @@ fn replay(steps_file: Path, recheck: Recheck) -> u8 {
   if recheck.check is some(command) {
     answer = checker_for(command, recheck.timeout).check(terrain)
     io.print_error(match answer.failure {
-      some(failure) => "This terrain breaks the check ({failure.label()})."
+      some(failure) => "This terrain breaks {Broken.check(failure).label()}."
       none => "This terrain doesn't break the check."
     })
 
     show_errors(answer.errors)
+  } else if recipe.property is some(property) {
+    verdict = if property.holds(terrain) { "doesn't break" } else { "breaks" }
+    io.print_error("This terrain {verdict} {property.label()}.")
   } else {
-    verdict = if recipe.property.holds(terrain) { "doesn't break" } else { "breaks" }
-    io.print_error("This terrain {verdict} {recipe.property.label()}.")
+    recorded = recipe.broken().label()
+    io.print_error("This terrain was recorded as breaking {recorded}, and wasn't checked again.")
   }
 
   io.write_stdout(terrain.grid_text())

@@ -403,3 +403,11 @@ test "saved steps belong to their grid after any other fault" with scenarios {
   set_time_limit(120s)
   expect_steps_match_after_fault(except: [:crash, :power_loss])
 }
+
+test "a built-in property's steps.json says nothing of a checker" with scenarios {
+  with_tool(() => {
+    expect run_command(small_search).exit_code == 0
+    steps = read_file("kept/steps.json") else panic("there are no steps")
+    expect steps.starts_with("\{\n  \"property\": \"raise-pits\",\n  \"start\": ")
+  })
+}
