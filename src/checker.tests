@@ -2,7 +2,7 @@
 // checkers are in test/checker.sh.
 import exec { Script }
 import sim
-import server/scenarios { CommandResult, run_command, write_file }
+import server/scenarios { CommandResult, main_host, read_file, run_command, write_file }
 import ./main
 
 with scenarios
@@ -148,5 +148,107 @@ test "a file that names a command is refused, and nothing is run" {
   with_tool(() => {
     write_steps(`"failure":"timed-out",` + "\"{name}\":\"theirs\",")
     expect run_command("replay steps.json {options}").exit_code == 2 and Exec.calls.is_empty()
+  })
+}
+
+const tiny_search = "find --check mine --seed 7 --width 2 --height 1 --octaves 1"
+
+fn all_files() -> Map<Text, List<u8>> { main_host().edit_disk(disk => copy disk.files) }
+
+// Runs the search over an earlier result, and checks that it changes no file.
+fn search_without_saving(options: Str = "") -> CommandResult {
+  for name in ["grid.txt", "terrain.ppm", "steps.json"] {
+    write_file("counterexample/{name}", name)
+  }
+
+  earlier = all_files()
+  ended = run_command("{tiny_search} {options}")
+  expect all_files() == earlier
+  ended
+}
+
+test "find shrinks the first failure, and only keeps a step that fails in the same way" {
+  other = each(0, 1, 137)
+  with_tool(() => {
+    // These are two seeds, the second one's western cell, its eastern cell, and the last check.
+    answer_with([0, 3, other, 3, 3])
+    found = run_command(tiny_search)
+    [west, east] = Exec.stdin_of(1).words().list() else panic("not two cells")
+    expect found == CommandResult {
+      stdout: "{east}\n",
+      stderr: "Seed 8 breaks the check (exit code 3) with 2 x 1 cells and 1 octave.\n"
+        + "Shrunk in 1 step to 1 x 1 cells and 1 octave.\ncheck 5\n",
+    }
+
+    expect [0, 2, 3, 4].map(n => Exec.stdin_of(n))
+      == ["9609 9690\n", "{west}\n", "{east}\n", "{east}\n"]
+    expect Exec.calls == List.filled(5, ["sh", "-c", "--", "mine"])
+    expect read_file("counterexample/grid.txt") == found.stdout
+    expect read_file("counterexample/steps.json")?.contains("mine") == false
+    expect run_command("replay counterexample/steps.json") == CommandResult {
+      stdout: found.stdout,
+      stderr: "This terrain was recorded as breaking the check (exit code 3), "
+        + "and wasn't checked again.\n",
+    }
+  })
+}
+
+test "a checker that hangs is a failure to shrink" {
+  with_tool(() => {
+    Exec.register("sh", Script { steps: [:sleep(1s)] })
+    expect run_command("{tiny_search} --timeout 300") == CommandResult {
+      stdout: "9609\n",
+      stderr: "Seed 7 breaks the check (timed out) with 2 x 1 cells and 1 octave.\n"
+        + "Shrunk in 1 step to 1 x 1 cells and 1 octave.\n",
+    }
+  })
+}
+
+test "find exits with 1 if every seed passes the check" {
+  with_tool(() => {
+    answer_with([0, 0, 0])
+    expect search_without_saving("--tries 3")
+      == CommandResult { exit_code: 1, stderr: "The check held for 3 terrains.\n" }
+  })
+}
+
+test "nothing is saved if the last check passes, or fails in another way" {
+  last = each(0, 4)
+  with_tool(() => {
+    answer_with([3, 3, last])
+    expect search_without_saving() == CommandResult {
+      exit_code: 2,
+      stderr: "Seed 7 breaks the check (exit code 3) with 2 x 1 cells and 1 octave.\n"
+        + "Shrunk in 1 step to 1 x 1 cells and 1 octave.\ncheck 3\n"
+        + "shrink-terrain: the checker's answer varies, so nothing was saved\n",
+    }
+  })
+}
+
+test "whenever the checker can't be run, the search ends and nothing is saved" {
+  // These are two seeds, four cuts, a flattening and the last check.
+  answers = [0, 3, 0, 0, 0, 0, 3, 3]
+  (count, code) = (each(0..8), each(126, 127))
+  with_tool(() => {
+    answer_with(answers[..count] + [code])
+    expect search_without_saving() == CommandResult {
+      exit_code: 2,
+      stderr: "shrink-terrain: can't run `mine`: exit code {code}\ncheck {count + 1}\n",
+    }
+  })
+}
+
+test "find refuses options that don't go together, and a terrain that's too large" {
+  (options, complaint) = each(
+    ("--check mine --property raise-pits", "--property"),
+    ("--timeout 10000", "--timeout"),
+    ("--property flood --timeout 5", "--timeout"),
+    ("--check mine --timeout 0", "--timeout"),
+    ("--check mine --width 5001 --height 5000", "25,000,000"),
+  )
+  with_tool(() => {
+    refused = run_command("find {options}")
+    expect refused.exit_code == 2 and refused.stdout == "" and refused.stderr.contains(complaint)
+    expect Exec.calls.is_empty()
   })
 }

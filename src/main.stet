@@ -21,14 +21,18 @@ type Tries = Int where it >= 1
 type Milliseconds = Int where it >= 1
 
 data Search {
-  out: cli.File?,                    // the folder to save in (counterexample by default)
-  property: Property = :raise_pits,  // what to check
-  seed: u64 = 1,                     // the first seed to try
-  tries: Tries = 1000,               // how many seeds to try
-  width: Side = 64,                  // columns in each generated terrain
-  height: Side = 64,                 // rows in each generated terrain
-  octaves: Octaves = 5,              // layers of noise in each generated terrain
+  out: cli.File?,          // the folder to save in (counterexample by default)
+  property: Property?,     // what to check (raise-pits by default)
+  check: Text?,            // or a shell command that reads a grid, and exits with 0 if it passes
+  timeout: Milliseconds?,  // how long each check may take (10000 by default)
+  seed: u64 = 1,           // the first seed to try
+  tries: Tries = 1000,     // how many seeds to try
+  width: Side = 64,        // columns in each generated terrain
+  height: Side = 64,       // rows in each generated terrain
+  octaves: Octaves = 5,    // layers of noise in each generated terrain
 }
+  where check is none or property is none, "give --check or --property, and not both",
+    timeout is none or check is not none, "--timeout needs --check"
 
 data Recheck {
   check: Text?,            // a shell command that reads the grid, and exits with 0 if it passes
@@ -36,13 +40,20 @@ data Recheck {
 } where timeout is none or check is not none, "--timeout needs --check"
 
 Command is cli.Cli
-Search is cli.Cli { out as "-o --out DIR", property as "--property" }
+
+Search is cli.Cli {
+  out as "-o --out DIR",
+  property as "--property",
+  check as "--check COMMAND",
+  timeout as "--timeout MS"
+}
+
 Recheck is cli.Cli { check as "--check COMMAND", timeout as "--timeout MS" }
 
-// Every file is written by `saved.save`, which `find` below has a rule for. Starting a checker
-// counts as using files too.
+// Every file is written by `saved.save`, which the two searches below have rules for. Starting a
+// checker counts as using files too.
 claim never uses files except [files.read, saved.save, Checker.check]
-claim never uses saved.save except [find]
+claim never uses saved.save except [find, find_by_check]
 
 fn checker_for(command: Str, timeout: Milliseconds?) -> Checker {
   Checker { command, timeout: Duration.from_ms(timeout else 10_000) }
@@ -54,11 +65,21 @@ spec fn requested(search: Search) -> Source {
   Source { seed: search.seed, octaves: search.octaves, window }
 }
 
+spec fn chosen(search: Search) -> Property { search.property else :raise_pits }
+
+fn Search.first_source(self) -> Source {
+  Source { seed: @seed, octaves: @octaves, window: Window { width: @width, height: @height } }
+}
+
+fn Search.folder(self) -> Path {
+  if @out is some(named) { named.path() } else { "counterexample" }
+}
+
 fn find(search: Search) -> u8 {
   // What's saved was shrunk from the first terrain that breaks the chosen property, and breaks it.
   claim before saved.save(_, broken, trail, _) {
     broken is :property(named)
-      and named == search.property
+      and named == chosen(search)
       and shrink.is_first_failure(
         trail.start,
         requested(search),
@@ -85,24 +106,45 @@ fn find(search: Search) -> u8 {
       and shrink.holds_for_seeds(
         requested(search),
         search.tries,
-        terrain => search.property.holds(terrain),
+        terrain => chosen(search).holds(terrain),
       )
   }
 
-  Search { property, seed, tries, width, height, octaves, .. } = search
-  first = Source { seed, octaves, window: Window { width, height } }
+  property = search.property else :raise_pits
+  first = search.first_source()
   first.check_size()
-  trail = shrink.find(first, tries, terrain => property.holds(terrain)) else {
-    io.print_error("{property.label()} held for {tries.with_noun("terrain", "terrains")}.")
-    return 1
-  }
+  trail = shrink.find(first, search.tries, terrain => property.holds(terrain))
+    else return report_held(property.label(), search.tries)
 
   io.print_error(summary(:property(property), trail))
-  folder: Path = if search.out is some(named) { named.path() } else { "counterexample" }
   terrain = trail.specimen.terrain
-  saved.save(folder, :property(property), trail, Set.of(property.faulty_cells(terrain)))
+  saved.save(search.folder(), :property(property), trail, Set.of(property.faulty_cells(terrain)))
   io.write_stdout(terrain.grid_text())
   0
+}
+
+fn find_by_check(search: Search, checker: Checker) -> u8 {
+  first = search.first_source()
+  first.check_size()
+  (trail, failure) = shrink.find_by_check(first, search.tries, checker)
+    else return report_held("The check", search.tries)
+
+  terrain = trail.specimen.terrain
+  answer = checker.check(terrain)
+  io.print_error(summary(:check(failure), trail))
+  show_errors(answer.errors)
+  if answer.failure != failure {
+    return io.report(2, "shrink-terrain: the checker's answer varies, so nothing was saved")
+  }
+
+  saved.save(search.folder(), :check(failure), trail, Set())
+  io.write_stdout(terrain.grid_text())
+  0
+}
+
+fn report_held(subject: Str, tries: Tries) -> u8 {
+  io.print_error("{subject} held for {tries.with_noun("terrain", "terrains")}.")
+  1
 }
 
 fn summary(broken: Broken, trail: Trail) -> Text {
@@ -157,7 +199,10 @@ fn show_errors(errors: [u8]) {
 fn main() -> u8 {
   command = cli.read<Command>("shrink-terrain") catch e { return cli.report(e) }
   match command {
-    :find(search) => find(search)
+    :find(search) => match search.check {
+      some(line) => find_by_check(search, checker_for(line, search.timeout))
+      none => find(search)
+    }
     :replay(file, recheck) => replay(file.path(), recheck)
   } catch e {
     code = io.report(2, "shrink-terrain: {e}")

@@ -1,4 +1,6 @@
-// Searches for a terrain that breaks a property, and shrinks it.
+// Searches for a terrain that breaks a property or fails a checker, and shrinks it. A claim that
+// calls `holds` only covers callbacks that reach nothing outside, so it says nothing of a checker.
+import ./checker { Checker, Failure }
 import ./flatten { can_flatten }
 import ./noise { Source, Window }
 import ./smallest {
@@ -53,15 +55,37 @@ pub fn find(first: Source, tries: Int, holds: readonly fn(Terrain) -> Bool) -> T
   claim if result is some(trail) { not holds(trail.specimen.terrain) }
   claim if result is some(trail) { is_smallest(trail.specimen, holds) }
 
+  var trail = try first_failure(first, tries, holds)
+  shrink(edit trail, holds)
+  proof fails_at_the_end(trail, holds)
+  trail
+}
+
+// Does the same with a checker, and also returns the kind of the first failure. While shrinking,
+// any other kind counts as a pass.
+pub fn find_by_check(first: Source, tries: Int, checker: Checker) -> (Trail, Failure)? {
+  proved require first.fits()
+
+  var latest: Failure? = none
+  var trail = try first_failure(first, tries, terrain => {
+    latest = checker.check(terrain).failure
+    latest is none
+  })
+
+  failure = latest else panic("the search stops at a failure")
+  shrink(edit trail, terrain => checker.check(terrain).failure != failure)
+  (trail, failure)
+}
+
+fn first_failure<E>(first: Source, tries: Int, holds: fn(Terrain) -> Bool fails E) -> Trail? {
+  proved require first.fits()
+
   for offset in 0..tries {
     invariant holds_for_seeds(first, offset, holds)
 
     // The seed after the largest is 0.
-    var trail = Trail(Source { ..first, seed: first.seed +% u64(offset) })
-    if holds(trail.specimen.terrain) { continue }
-    shrink(edit trail, holds)
-    proof fails_at_the_end(trail, holds)
-    return trail
+    trail = Trail(Source { ..first, seed: first.seed +% u64(offset) })
+    if not holds(trail.specimen.terrain) { return trail }
   }
 
   none
@@ -81,7 +105,7 @@ spec fn extent(source: Source) -> Int {
   source.octaves + source.window.width + source.window.height
 }
 
-fn shrink(edit trail: Trail, holds: readonly fn(Terrain) -> Bool) {
+fn shrink<E>(edit trail: Trail, holds: fn(Terrain) -> Bool fails E) {
   proved require not trail.specimen.is_flattened
   claim trail.start == old trail.start
   claim is_smallest(trail.specimen, holds)
@@ -102,13 +126,13 @@ fn shrink(edit trail: Trail, holds: readonly fn(Terrain) -> Bool) {
 }
 
 // Keeps the first of these steps that's allowed and leaves the property failing, if there is one.
-fn try_steps(edit trail: Trail, steps: [Step], holds: readonly fn(Terrain) -> Bool) -> Bool {
+fn try_steps<E>(edit trail: Trail, steps: [Step], holds: fn(Terrain) -> Bool fails E) -> Bool {
   claim if fails_throughout(old trail, holds) { fails_throughout(trail, holds) }
-  claim if result {
+  claim if succeeds and result {
     any step in steps { (old trail.specimen).after(step) == trail.specimen }
   }
 
-  claim if not result {
+  claim if succeeds and not result {
     identical(trail, old trail) and every step in steps { is_lost_by(step, trail.specimen, holds) }
   }
 
@@ -124,14 +148,14 @@ fn try_steps(edit trail: Trail, steps: [Step], holds: readonly fn(Terrain) -> Bo
 }
 
 // Tries the fewest octaves first, since a failure that one count hides may show again at another.
-fn drop_octaves(edit trail: Trail, holds: readonly fn(Terrain) -> Bool) -> Bool {
+fn drop_octaves<E>(edit trail: Trail, holds: fn(Terrain) -> Bool fails E) -> Bool {
   proved require not trail.specimen.is_flattened
   claim not trail.specimen.is_flattened
-  claim if result {
+  claim if succeeds and result {
     extent(trail.specimen.source) < extent(old trail.specimen.source)
   }
 
-  claim if not result {
+  claim if succeeds and not result {
     identical(trail, old trail) and needs_its_octaves(trail.specimen.source, holds)
   }
 
@@ -143,14 +167,14 @@ fn drop_octaves(edit trail: Trail, holds: readonly fn(Terrain) -> Bool) -> Bool 
   try_steps(edit trail, steps, holds)
 }
 
-fn narrow(edit trail: Trail, holds: readonly fn(Terrain) -> Bool) -> Bool {
+fn narrow<E>(edit trail: Trail, holds: fn(Terrain) -> Bool fails E) -> Bool {
   proved require not trail.specimen.is_flattened
   claim not trail.specimen.is_flattened
-  claim if result {
+  claim if succeeds and result {
     extent(trail.specimen.source) < extent(old trail.specimen.source)
   }
 
-  claim if not result {
+  claim if succeeds and not result {
     identical(trail, old trail) and needs_its_window(trail.specimen.source, holds)
   }
 
@@ -208,14 +232,14 @@ fn trimmed(window: Window, cuts: [Side]) -> List<Window> {
 }
 
 // Tries to flatten each cell once, and returns whether any was.
-fn flatten_cells(edit trail: Trail, holds: readonly fn(Terrain) -> Bool) -> Bool {
+fn flatten_cells<E>(edit trail: Trail, holds: fn(Terrain) -> Bool fails E) -> Bool {
   claim if fails_throughout(old trail, holds) { fails_throughout(trail, holds) }
   claim trail.specimen.source == old trail.specimen.source
-  claim if result {
+  claim if succeeds and result {
     trail.specimen.terrain.volume() < (old trail).specimen.terrain.volume()
   }
 
-  claim if not result {
+  claim if succeeds and not result {
     every cell: Cell { needs_its_height(cell, trail.specimen, holds) }
   }
 
@@ -232,13 +256,13 @@ fn flatten_cells(edit trail: Trail, holds: readonly fn(Terrain) -> Bool) -> Bool
   has_changed
 }
 
-fn flatten_cell(edit trail: Trail, cell: Cell, holds: readonly fn(Terrain) -> Bool) -> Bool {
+fn flatten_cell<E>(edit trail: Trail, cell: Cell, holds: fn(Terrain) -> Bool fails E) -> Bool {
   claim trail.specimen.source == old trail.specimen.source
-  claim if result {
+  claim if succeeds and result {
     trail.specimen.terrain.volume() < (old trail).specimen.terrain.volume()
   }
 
-  claim if not result {
+  claim if succeeds and not result {
     identical(trail, old trail) and needs_its_height(cell, trail.specimen, holds)
   }
 

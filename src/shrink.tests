@@ -1,3 +1,4 @@
+import random
 import ./drainage { Property }
 import ./helpers { sketch }
 import ./plain
@@ -169,4 +170,32 @@ test "a failure that most cuts hide is still narrowed" {
   trail = counterexample(source(472, 5, 64, 64), terrain => Property.two_sweeps.holds(terrain))
   window = trail.specimen.source.window
   expect window.width * window.height <= 26 * 23
+}
+
+// The cells that are lower than all of their neighbours.
+fn pits(terrain: Terrain) -> List<Cell> {
+  terrain.cells().filter(cell => {
+    around = Direction.all.map(way => cell.neighbour(way)).filter(other => terrain.has(other))
+    around.all(other => terrain.at(other) > terrain.at(cell))
+  })
+}
+
+test "whatever a checker answers, shrinking ends, makes no pit and replays" (
+  seed: u64,
+  width: Small,
+  height: Small,
+) {
+  var rng = random.new(seed), trail = Trail(source(seed, 6, width, height))
+  var failed: List<Terrain> = [trail.specimen.terrain]
+  shrink(edit trail, terrain => {
+    passes = rng.below(30) > 0
+    if not passes { failed.push(terrain) }
+    passes
+  })
+
+  expect replay(trail.start, trail.steps) == trail.specimen
+  expect List.filled_by(trail.steps.size + 1, n => replay(trail.start, trail.steps[..n]).terrain)
+    == failed
+  original = pits(trail.specimen.source.generate())
+  expect pits(trail.specimen.terrain).all(pit => original.has(pit))
 }

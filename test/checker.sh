@@ -57,3 +57,46 @@ expect_helper_gone
 expect_exit 0 "$PROGRAM" replay old.json --check "trap '' TERM; $start_helper; wait" --timeout 3000
 expect_text err '(timed out)'
 expect_helper_gone
+
+# A crash on tiny grids doesn't replace the failure that was found.
+cat > pit.awk <<'END_OF_FILE'
+# Exits with 3 if an inner cell is lower than all eight of its neighbours, and lists those cells.
+# Exits with 1, as a crash would, on a grid of fewer than three rows or columns.
+{ for (x = 1; x <= NF; x++) h[NR, x] = $x + 0; w = NF }
+END {
+  if (NR < 3 || w < 3) exit 1
+  for (y = 2; y < NR; y++) for (x = 2; x < w; x++) {
+    higher = 0
+    for (b = -1; b <= 1; b++) for (a = -1; a <= 1; a++) if (h[y + b, x + a] > h[y, x]) higher++
+    if (higher == 8) { print x - 1, y - 1; pits++ }
+  }
+  exit pits ? 3 : 0
+}
+END_OF_FILE
+expect_exit 0 "$PROGRAM" find --check 'awk -f pit.awk'
+printf '486 486 486\n486 450 486\n486 486 486\n' | diff - out
+expect_text err 'Seed 1 breaks the check (exit code 3)'
+expect_exit 0 "$PROGRAM" replay counterexample/steps.json
+diff out counterexample/grid.txt
+expect_text err 'exit code 3'
+
+expect_exit 0 "$PROGRAM" find --check 'sleep 30; true' --timeout 300 \
+  --seed 7 --width 2 --height 1 --octaves 1
+echo 9609 | diff - out
+expect_text err '(timed out)'
+
+# Checks that a search ends with this code and message, prints no grid and saves nothing.
+expect_no_result() {
+  exit_code=$1 message=$2
+  shift 2
+  expect_exit "$exit_code" "$PROGRAM" find --out unsaved "$@"
+  expect_text err "$message"
+  diff /dev/null out
+  test ! -e unsaved
+}
+
+expect_no_result 2 no-such-checker --check ./no-such-checker
+expect_no_result 2 "the checker's answer varies" --width 4 --height 4 \
+  --check 'if test -e seen; then exit 0; fi; touch seen; exit 3'
+expect_no_result 1 'The check held for 3 terrains.' --tries 3 --width 300 --height 300 \
+  --check 'head -c 3000000 /dev/zero'
