@@ -35,7 +35,10 @@ pub CantRun is Shown {
 
 pub data Checker { command: Text, timeout: Duration }
 
-pub fn Checker.check(self, terrain: Terrain) -> Answer {
+pub fn ignore_output(_chunk: [u8]) {}
+
+// `on_output` gets the standard output in pieces, and none of it is kept here.
+pub fn Checker.check(self, terrain: Terrain, on_output: fn([u8]) = ignore_output) -> Answer {
   // In a tree, even a process that has left the checker's group ends with it.
   options = exec.Start { group: :tree(0s) }
   stop = exec.StopOptions { signal: :kill, grace: 0s, error_bytes: max_error_bytes }
@@ -46,7 +49,7 @@ pub fn Checker.check(self, terrain: Terrain) -> Answer {
     @timeout,
     terrain.grid_text(),
     stop,
-    _ => {},
+    on_output,
   ) catch e {
     // A checker that left a process behind has still given its verdict.
     if e.result.status is not :timed_out | :exited(_) | :killed(_) {

@@ -2,8 +2,12 @@
 // checkers are in test/checker.sh.
 import exec { Script }
 import sim
-import server/scenarios { CommandResult, main_host, read_file, run_command, write_file }
+import server/scenarios {
+  CommandResult, main_host, read_file, read_file_bytes, run_command, write_file,
+}
+import ./helpers { Drawing, read_grid }
 import ./main
+import ./terrain { Cell }
 
 with scenarios
 
@@ -250,5 +254,21 @@ test "find refuses options that don't go together, and a terrain that's too larg
     refused = run_command("find {options}")
     expect refused.exit_code == 2 and refused.stdout == "" and refused.stderr.contains(complaint)
     expect Exec.calls.is_empty()
+  })
+}
+
+test "the picture's dots are the cells that the last check lists" {
+  with_tool(() => {
+    // Only the first terrain fails, so four cuts and a flattening are tried in vain.
+    for code in [3, 0, 0, 0, 0, 0] {
+      Exec.register_once("sh", Script { code, steps: [:stdout("0 0\n")] })
+    }
+
+    steps: List<exec.ScriptStep> = [:stdout("0 1\nnoise\n1"), :stderr("0 0\n"), :stdout(" 0")]
+    Exec.register_once("sh", Script { code: 3, steps })
+    found = run_command(tiny_search)
+    expect found.exit_code == 0 and found.stdout == "9609 9690\n"
+    ppm = read_file_bytes("counterexample/terrain.ppm") else panic("there's no picture")
+    expect Drawing.read(ppm, read_grid(found.stdout)).dotted_cells() == [Cell { x: 1, y: 0 }]
   })
 }

@@ -4,6 +4,7 @@ import io
 import unix
 import ./checker { CantRun, Checker }
 import ./drainage { Property }
+import ./marks { Marks }
 import ./noise { Octaves, Source, Window }
 import ./saved { Broken }
 import ./shrink
@@ -130,14 +131,15 @@ fn find_by_check(search: Search, checker: Checker) -> u8 {
     else return report_held("The check", search.tries)
 
   terrain = trail.specimen.terrain
-  answer = checker.check(terrain)
+  var marks = Marks(terrain.width, terrain.height)
+  answer = checker.check(terrain, chunk => marks.read(chunk))
   io.print_error(summary(:check(failure), trail))
   show_errors(answer.errors)
   if answer.failure != failure {
     return io.report(2, "shrink-terrain: the checker's answer varies, so nothing was saved")
   }
 
-  saved.save(search.folder(), :check(failure), trail, Set())
+  saved.save(search.folder(), :check(failure), trail, marks.finish())
   io.write_stdout(terrain.grid_text())
   0
 }
