@@ -132,8 +132,9 @@ fn try_steps<E>(edit trail: Trail, steps: [Step], holds: fn(Terrain) -> Bool fai
     any step in steps { (old trail.specimen).after(step) == trail.specimen }
   }
 
+  claim if succeeds and not result { identical(trail, old trail) }
   claim if succeeds and not result {
-    identical(trail, old trail) and every step in steps { is_lost_by(step, trail.specimen, holds) }
+    every step in steps { is_lost_by(step, trail.specimen, holds) }
   }
 
   for step in steps {
@@ -155,9 +156,8 @@ fn drop_octaves<E>(edit trail: Trail, holds: fn(Terrain) -> Bool fails E) -> Boo
     extent(trail.specimen.source) < extent(old trail.specimen.source)
   }
 
-  claim if succeeds and not result {
-    identical(trail, old trail) and needs_its_octaves(trail.specimen.source, holds)
-  }
+  claim if succeeds and not result { identical(trail, old trail) }
+  claim if succeeds and not result { needs_its_octaves(trail.specimen.source, holds) }
 
   steps = List.filled_by(trail.specimen.source.octaves - 1, i => Step.keep_octaves(i + 1))
   prove every octaves in 1..trail.specimen.source.octaves {
@@ -174,9 +174,8 @@ fn narrow<E>(edit trail: Trail, holds: fn(Terrain) -> Bool fails E) -> Bool {
     extent(trail.specimen.source) < extent(old trail.specimen.source)
   }
 
-  claim if succeeds and not result {
-    identical(trail, old trail) and needs_its_window(trail.specimen.source, holds)
-  }
+  claim if succeeds and not result { identical(trail, old trail) }
+  claim if succeeds and not result { needs_its_window(trail.specimen.source, holds) }
 
   // A few cuts that halve in width do most of the work. But a failure that they all lose may show
   // again after some other cut, so once they're stuck, every width is tried.
@@ -246,9 +245,11 @@ fn flatten_cells<E>(edit trail: Trail, holds: fn(Terrain) -> Bool fails E) -> Bo
   var has_changed = false
   cells = trail.specimen.terrain.cells()
   for index, cell in cells {
+    invariant has_changed or identical(trail, old trail)
+    invariant not has_changed
+      or trail.specimen.terrain.volume() < (old trail).specimen.terrain.volume()
     invariant has_changed
-      or (identical(trail, old trail)
-        and every done in cells[..index] { needs_its_height(done, trail.specimen, holds) })
+      or every done in cells[..index] { needs_its_height(done, trail.specimen, holds) }
 
     if flatten_cell(edit trail, cell, holds) { has_changed = true }
   }
@@ -262,9 +263,8 @@ fn flatten_cell<E>(edit trail: Trail, cell: Cell, holds: fn(Terrain) -> Bool fai
     trail.specimen.terrain.volume() < (old trail).specimen.terrain.volume()
   }
 
-  claim if succeeds and not result {
-    identical(trail, old trail) and needs_its_height(cell, trail.specimen, holds)
-  }
+  claim if succeeds and not result { identical(trail, old trail) }
+  claim if succeeds and not result { needs_its_height(cell, trail.specimen, holds) }
 
   prove every toward: Direction {
     every way: Direction {
