@@ -35,10 +35,27 @@ pub CantRun is Shown {
 
 pub data Checker { command: Text, timeout: Duration }
 
+// The latest check was of this terrain, and it failed in this way.
+pub spec fn has_just_failed(terrain: Terrain, failure: Failure) -> Bool {
+  last Checker.check(_, checked) returned answer
+    and checked == terrain
+    and answer.failure == failure
+}
+
 pub fn ignore_output(_chunk: [u8]) {}
 
 // `on_output` gets the standard output in pieces, and none of it is kept here.
 pub fn Checker.check(self, terrain: Terrain, on_output: fn([u8]) = ignore_output) -> Answer {
+  // It hands the shell this command and this terrain's grid, and starts nothing else.
+  claim never uses programs except [exec.run_streaming, on_output]
+  claim never uses files except [exec.run_streaming, on_output]
+  claim before exec.run_streaming(command, _, timeout, input) {
+    identical(command, exec.any_program("sh", ["-c", "--", @command]))
+      and timeout == @timeout
+      and input is some(grid)
+      and grid == terrain.grid_text()
+  }
+
   // In a tree, even a process that has left the checker's group ends with it.
   options = exec.Start { group: :tree(0s) }
   stop = exec.StopOptions { signal: :kill, grace: 0s, error_bytes: max_error_bytes }

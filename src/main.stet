@@ -2,7 +2,7 @@
 import cli
 import io
 import unix
-import ./checker { CantRun, Checker }
+import ./checker { CantRun, Checker, has_just_failed }
 import ./drainage { Property }
 import ./marks { Marks }
 import ./noise { Octaves, Source, Window }
@@ -55,6 +55,18 @@ Recheck is cli.Cli { check as "--check COMMAND", timeout as "--timeout MS" }
 // checker counts as using files too.
 claim never uses files except [files.read, saved.save, Checker.check]
 claim never uses saved.save except [find, find_by_check]
+
+// The only command that's ever run is the one given on this command line.
+claim never uses programs except [Checker.check]
+
+claim before Checker.check(checker, _, _) {
+  any cli.read<Command>(_, _, _, _, _) returned command {
+    match command {
+      :find(search) => search.check == checker.command
+      :replay(_, recheck) => recheck.check == checker.command
+    }
+  }
+}
 
 fn checker_for(command: Str, timeout: Milliseconds?) -> Checker {
   Checker { command, timeout: Duration.from_ms(timeout else 10_000) }
@@ -125,6 +137,31 @@ fn find(search: Search) -> u8 {
 }
 
 fn find_by_check(search: Search, checker: Checker) -> u8 {
+  // What's saved is what the search found, and a later check of it failed with the same kind.
+  claim before saved.save(_, broken, trail, _) {
+    broken is :check(failure)
+      and has_just_failed(trail.specimen.terrain, failure)
+      and (after shrink.find_by_check returned _ { Checker.check called })
+      and any shrink.find_by_check(first, tries, _) returned some((found, kind)) {
+        first == requested(search)
+          and tries == search.tries
+          and identical(found, trail)
+          and kind == failure
+      }
+  }
+
+  claim before saved.save(_, broken, trail, _) { io.print_error(summary(broken, trail)) called }
+
+  // No grid is printed unless it's been saved.
+  claim before io.write_stdout(_) { saved.save returned _ }
+  claim if succeeds and result == 0 { saved.save returned _ }
+  claim if succeeds and result != 0 { saved.save never called }
+
+  // A size that's over the limit is refused, with no check and no files.
+  claim if search.width * search.height > 25_000_000 {
+    fails and Checker.check never called and saved.save never called
+  }
+
   first = search.first_source()
   first.check_size()
   (trail, failure) = shrink.find_by_check(first, search.tries, checker)

@@ -1,6 +1,6 @@
 // Searches for a terrain that breaks a property or fails a checker, and shrinks it. A claim that
 // calls `holds` only covers callbacks that reach nothing outside, so it says nothing of a checker.
-import ./checker { Checker, Failure }
+import ./checker { Checker, Failure, has_just_failed }
 import ./flatten { can_flatten }
 import ./noise { Source, Window }
 import ./smallest {
@@ -61,10 +61,29 @@ pub fn find(first: Source, tries: Int, holds: readonly fn(Terrain) -> Bool) -> T
   trail
 }
 
-// Does the same with a checker, and also returns the kind of the first failure. While shrinking,
-// any other kind counts as a pass.
+// Does the same with a checker, and also returns the kind of the first failure.
 pub fn find_by_check(first: Source, tries: Int, checker: Checker) -> (Trail, Failure)? {
   proved require first.fits()
+
+  // Shrinking starts from a terrain that has just failed, and none before it failed in another way.
+  claim before shrink_by_check(trail, _, failure) {
+    trail.steps.is_empty()
+      and has_just_failed(trail.specimen.terrain, failure)
+      and every Checker.check returned answer {
+        answer.failure is none or answer.failure == failure
+      }
+  }
+
+  claim never uses Trail.record except [shrink_by_check]
+  claim if succeeds and result is some((trail, failure)) {
+    last shrink_by_check(shrunk, _, kind) returned _
+      and identical(shrunk, trail)
+      and kind == failure
+  }
+
+  claim if succeeds and result is none {
+    every Checker.check returned answer { answer.failure is none }
+  }
 
   var latest: Failure? = none
   var trail = try first_failure(first, tries, terrain => {
@@ -73,8 +92,17 @@ pub fn find_by_check(first: Source, tries: Int, checker: Checker) -> (Trail, Fai
   })
 
   failure = latest else panic("the search stops at a failure")
-  shrink(edit trail, terrain => checker.check(terrain).failure != failure)
+  shrink_by_check(edit trail, checker, failure)
   (trail, failure)
+}
+
+// Any other kind of failure counts as a pass, so that it can't replace the one that was found.
+fn shrink_by_check(edit trail: Trail, checker: Checker, failure: Failure) {
+  proved require not trail.specimen.is_flattened
+  claim trail.start == old trail.start
+  claim before Trail.record(_, _, next) { has_just_failed(next.terrain, failure) }
+
+  shrink(edit trail, terrain => checker.check(terrain).failure != failure)
 }
 
 fn first_failure<E>(first: Source, tries: Int, holds: fn(Terrain) -> Bool fails E) -> Trail? {
