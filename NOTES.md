@@ -1,9 +1,9 @@
 # Notes
 
 ## Open questions
-- **Should a checker be able to leave a process running?** The ticket only says what a timeout stops.
-  For now, whatever a check leaves behind is killed when it exits, so that thousands of checks can't
-  pile them up. A server that the checker needs has to be started before the search.
+- **Should a checker be able to leave a process running?** The ticket only says what a timeout
+  stops. For now, whatever a check leaves behind is killed when it exits, so that thousands of
+  checks can't pile them up. A server that the checker needs has to be started before the search.
 
 ## Rules that must always hold
 1. Flattening never makes a basin. Each local minimum afterwards was one before, and each basin's
@@ -60,14 +60,16 @@
 - `replay` refuses a step that adds octaves, leaves the window, doesn't lower its cell, or changes
   the octaves or the window after a flattening. It says whether the terrain breaks the property, and
   exits with 0 either way. With `--check`, it gives the checker's verdict alone.
-- A `steps.json` has either a `property` or a checker's `failure`. One with both or neither is refused.
+- A `steps.json` has either a `property` or a checker's `failure`, which is `{"exit-code": 3}` or
+  `"timed-out"`. One with both or neither is refused.
 - The picture's tints and slopes are stretched to fit each terrain, so two can't be compared.
 - A checker that's killed by signal N and one that exits with 128 + N fail with the same kind.
-- A check's time includes reading its grid. When it's up, the checker is killed with no warning.
+- A check's time includes reading its grid and printing, which is slower in the last check, at about
+  250 MB a second. When the time is up, the checker is killed with no warning.
 - A checker that the system won't start, or that reads from the terminal, can't be run, as with 126
   and 127. That ends `replay` too, with no grid.
-- A checker doesn't get the variables whose names begin with `STET_`, which belong to the runtime.
 - A checker's standard error is shown as the bytes that it wrote, with a newline added if they lack
   one. It's also shown when the answer varies, and is cut to 2,000 bytes when it can't be run.
 - A line that marks a cell has only digits and spaces, which may also come before and after the
-  numbers. It may end in CR LF, and the last line needs no newline. A sign or a tab makes it ignored.
+  numbers. It may end in CR LF, and the last line needs no newline. A sign or a tab makes it
+  ignored.

@@ -2,7 +2,8 @@
 
 Finds a small terrain that makes a drainage routine fail. It generates terrains from layered noise,
 in whole millimetres, until one breaks a property. It then drops octaves, narrows the window and
-flattens single cells, keeping each step only if the property still fails.
+flattens single cells, keeping each step only if the property still fails. The property is one
+that's built in, or a command that checks [your own routine](#checking-your-own-routine).
 
 ## Running it
 
@@ -24,7 +25,7 @@ It also saves three files in `counterexample/`, or in the folder that `--out` na
 |-|-|
 | `grid.txt` | The heights in millimetres, a line for each row, with north at the top |
 | `terrain.ppm` | A shaded map, with a red dot on each cell where the property fails |
-| `steps.json` | The property, the seed and the steps, from which `replay` makes the grid again |
+| `steps.json` | The property or the kind of failure, the seed and the steps, from which `replay` makes the grid again |
 
     out/shrink-terrain find --property two-sweeps --seed 1000 --out valley
     out/shrink-terrain replay valley/steps.json | diff - valley/grid.txt
@@ -34,11 +35,93 @@ and the error after it names the file.
 
 `find --help` lists the other options: `--tries`, `--width`, `--height` and `--octaves`. The exit
 code is 0 if a terrain was found or replayed, 1 if the property held for every seed that was tried,
-and 2 for a bad option or file.
+and 2 for a bad option or file, or a checker that can't be run or whose answer varies.
 
 A terrain may have at most 25,000,000 cells, counted as width times height, and both commands refuse
 a larger one. At 5,000 x 5,000, a search that finds a failure takes from 10 seconds to a minute, and
-about 1.8 GB of memory. A tall, thin terrain of as many cells takes about 2.4 GB.
+up to 1.8 GB of memory. A tall, thin terrain of as many cells takes up to 2.4 GB.
+
+## Checking your own routine
+
+In place of `--property`, give `--check COMMAND`. It's run by `sh -c` for each terrain, one at a
+time, in your folder and environment, apart from variables that begin with `STET_`. Its standard
+input is the grid, as `grid.txt` would hold it.
+
+| The checker | What that means |
+|-|-|
+| Exits with 0 | The terrain passes |
+| Exits with 126 or 127 | It can't be run. Its standard error is shown, and nothing is saved |
+| Exits with any other code | The terrain fails, and the code is its kind of failure. Death by signal N is 128 + N |
+| Is still running after `--timeout MS` (10000 by default) | It's killed, with all that it started. The terrain fails, and its kind is "timed out" |
+
+The first failure of any kind is shrunk, and a step is only kept if it fails with the same kind. So
+**give the real failure an exit code of its own,** such as 3. Many languages exit with 1 or 2 on an
+error, and if your failure does too, a crash on a tiny grid can take its place.
+
+Here is a whole checker. Save it as `drains.awk`:
+
+```awk
+# Exits with 3 if water is stranded after the pits are filled, and lists the cells where it is.
+{ for (x = 0; x < NF; x++) ground[x, NR - 1] = $(x + 1) + 0; width = NF; height = NR }
+
+function is_edge(x, y) { return x == 0 || y == 0 || x == width - 1 || y == height - 1 }
+
+# The routine under test, which raises each pit to its lowest neighbour.
+function fill(x, y,    lowest, a, b) {
+  if (is_edge(x, y)) return ground[x, y]
+  lowest = ground[x + 1, y]
+  for (b = y - 1; b <= y + 1; b++) for (a = x - 1; a <= x + 1; a++)
+    if ((a != x || b != y) && ground[a, b] < lowest) lowest = ground[a, b]
+  return lowest > ground[x, y] ? lowest : ground[x, y]
+}
+
+function reach(x, y) { drains[x, y] = 1; reached++; column[reached] = x; row[reached] = y }
+
+END {
+  for (y = 0; y < height; y++) for (x = 0; x < width; x++) {
+    filled[x, y] = fill(x, y)
+    if (is_edge(x, y)) reach(x, y)
+  }
+
+  # Searches upstream from the edge.
+  for (i = 1; i <= reached; i++) {
+    x = column[i]; y = row[i]
+    for (b = y - 1; b <= y + 1; b++) for (a = x - 1; a <= x + 1; a++)
+      if ((a, b) in filled && !((a, b) in drains) && filled[a, b] >= filled[x, y]) reach(a, b)
+  }
+
+  for (y = 0; y < height; y++) for (x = 0; x < width; x++) if (!((x, y) in drains)) print x, y
+  if (reached == width * height) exit 0
+  print width * height - reached, "cells don't drain" > "/dev/stderr"
+  exit 3
+}
+```
+
+    out/shrink-terrain find --check 'awk -f drains.awk'
+
+It agrees with `raise-pits`, so it gives the same grid and steps:
+
+    Seed 1 breaks the check (exit code 3) with 64 x 64 cells and 5 octaves.
+    Shrunk in 22 steps to 3 x 4 cells and 1 octave.
+    2 cells don't drain
+    499 499 499
+    499 450 499
+    499 450 499
+    499 499 499
+
+The shrunk terrain gets one last check, and only that check's printing is used:
+- The final 2,000 bytes of its standard error follow the summary.
+- Each line of its standard output that's just a column and a row, such as `1 2`, puts a red dot on
+  that cell. They count from 0 at the north-west corner. Other lines, and cells outside the grid,
+  are ignored.
+- If it passes, or fails with another kind, "the checker's answer varies" and nothing is saved.
+  Leave plenty of room in `--timeout`, since a check that only just fits may not fit twice.
+
+`steps.json` records the kind of failure and never the command, so replaying someone else's file
+runs nothing. To check the final grid of any `steps.json`, give the command yourself. This says
+whether the terrain breaks the check, prints the grid, and exits with 0 either way:
+
+    out/shrink-terrain replay counterexample/steps.json --check 'awk -f drains.awk'
 
 ## Properties
 
@@ -51,7 +134,7 @@ Water can move to any of a cell's eight neighbours, and leaves the terrain at it
 | `flood-downhill` | After an exact fill, every cell drains to the edge without crossing a flat | Filling makes flats |
 | `flood` | After an exact fill (Priority-Flood), every cell drains to the edge | It is, so nothing is found |
 
-To check a routine of your own, add a case to `Property` in src/drainage.stet, and list the cells
+To build in another property, add a case to `Property` in src/drainage.stet, and list the cells
 that it gets wrong in `faulty_cells`. Then `stet build` makes tmp/main, which can search with it.
 Your routine has to cope with terrains as small as 1 x 1, since a panic ends the search and saves
 nothing. The shrinker itself, `find` in src/shrink.stet, takes any `readonly fn(Terrain) -> Bool`.
@@ -62,36 +145,49 @@ version in src/plain.tests, add it to the examples in src/drainage.tests that br
 
 ## What's proved, and what's tested
 
-Proved, for every run that finishes:
-- The search starts with the seed, size and octaves that the options give, and shrinks the first
-  seed in order whose terrain breaks the chosen property. If it finds none, the property held for
-  all of the `--tries` seeds, and nothing is written.
+Proved for every run that finishes, with a built-in property or whatever a checker answers:
 - No terrain of more than 25,000,000 cells is ever generated. `find` fails for a larger size without
   searching or saving, and `replay` prints no grid for a file that starts from one.
-- The property fails on the generated terrain and after every step that's kept.
 - No step raises the octave count, the width or the height.
 - Flattening lowers one cell to a neighbour's height and changes no other.
 - Each local minimum of the shrunk terrain was one in the terrain that flattening started from. Each
   basin's floor, even a flat one, holds the whole floor of a basin from that terrain. The same goes
   for each single flattening. Dropping octaves and narrowing can move basins or make them.
-- When flattening starts, the property would hold with any fewer octaves, or with any number of rows
-  or columns cut off any one side. At the end, it would hold with any one cell lowered in any
-  direction. Cutting two sides at once, or taking several steps at once, might still do better.
 - A search that succeeds has written the shrunk terrain's grid, and a text that reads back as its
   seed and steps. Replaying those gives exactly that terrain, and `replay` prints its grid.
 - The summary is printed before a save begins. The save doesn't remove the earlier steps, or move
   any new file into place, until it has written drafts of all three.
 - A step is refused if it adds octaves, leaves the window, doesn't lower its cell, or changes the
   octaves or the window after a flattening. No other step is.
+- The only program that's ever started is `sh -c`, with the command that `--check` gave on this
+  command line. Without that option, none is.
 
-It's also proved that the search and the shrinking end, if each check of the property does. The
-compiler ensures that checking a property can't change the terrain.
+Proved with a built-in property:
+- The search starts with the seed, size and octaves that the options give, and shrinks the first
+  seed in order whose terrain breaks the chosen property. If it finds none, the property held for
+  all of the `--tries` seeds, and nothing is written.
+- The property fails on the generated terrain and after every step that's kept.
+- When flattening starts, the property would hold with any fewer octaves, or with any number of rows
+  or columns cut off any one side. At the end, it would hold with any one cell lowered in any
+  direction. Cutting two sides at once, or taking several steps at once, might still do better.
+
+Proved with a checker:
+- A saved terrain failed with the same kind as the first failure, before shrinking, after every step
+  that was kept, and in one more check at the end. Each check is handed that terrain's grid. Reading
+  the kind from how the command ended is only tested.
+
+With a built-in property, it's also proved that the search and the shrinking end, if each check of
+it does. The compiler ensures that checking a terrain can't change it.
 
 The proofs are about the properties above, and a release makes them again for any that you add. They
 take a property's answers and a seed's heights as the code gives them, and don't say that those are
 right.
 
 Only tested:
+- With a checker: the order of seeds, that shrinking ends, that the result is as small as a built-in
+  property's, and that the run ends whenever the command can't be run.
+- Timeouts and what they kill, unread input, floods of output, the 2,000 bytes of standard error,
+  and which lines become dots. The checker above is run as shown, and compared with `raise-pits`.
 - The drainage routines, and that they end. All four properties are compared with slow, plain
   versions that share no code with them, on small terrains, mazes and noise.
 - That the first three properties have failures to find, and how small the results get.
@@ -105,4 +201,5 @@ Only tested:
 - That a save notices in time when there's no room, a file may not be replaced or a folder has its
   name. It then leaves the earlier files as they were, and no draft.
 
-Indexes and arithmetic that aren't proved safe are checked at run time, as is the range of the noise.
+Indexes and arithmetic that aren't proved safe are checked at run time, as is the range of the
+noise.

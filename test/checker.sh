@@ -100,3 +100,27 @@ expect_no_result 2 "the checker's answer varies" --width 4 --height 4 \
   --check 'if test -e seen; then exit 0; fi; touch seen; exit 3'
 expect_no_result 1 'The check held for 3 terrains.' --tries 3 --width 300 --height 300 \
   --check 'head -c 3000000 /dev/zero'
+
+# README.md's checker agrees with raise-pits, so it gives the same grid, picture and steps.
+sed -n '/^```awk$/,/^```$/p' "$(dirname "$0")/../README.md" | grep -v '^```' > drains.awk
+for options in '--seed 3' '--width 4 --height 4' '--seed 40 --width 20 --octaves 6' ''; do
+  expect_exit 0 "$PROGRAM" find $options --out built-in
+  expect_exit 0 "$PROGRAM" find $options --out checked --check 'awk -f drains.awk'
+  diff out built-in/grid.txt
+  cmp built-in/terrain.ppm checked/terrain.ppm
+  sed -n '/"start"/,$p' built-in/steps.json > expected
+  sed -n '/"start"/,$p' checked/steps.json | diff expected -
+  expect_text expected '"steps"'
+done
+
+diff - err <<'END_OF_FILE'
+Seed 1 breaks the check (exit code 3) with 64 x 64 cells and 5 octaves.
+Shrunk in 22 steps to 3 x 4 cells and 1 octave.
+2 cells don't drain
+END_OF_FILE
+
+# The most cells that are allowed reach a checker too.
+expect_exit 0 "$PROGRAM" find --width 5000 --height 5000 --octaves 1 --timeout 100000 \
+  --check 'rows=$(wc -l); echo $rows >> rows; test $rows -lt 3 || exit 3'
+expect_text err 'to 1 x 3 cells'
+test "$(head -n 1 rows)" = 5000
