@@ -1,21 +1,24 @@
 # Notes
 
 ## Open questions
-- **Should a checker be able to leave a process running?** The ticket only says what a timeout
-  stops. For now, whatever a check leaves behind is killed when it exits, so that thousands of
-  checks can't pile them up. A server that the checker needs has to be started before the search.
+- **May a cut add a basin?** The ticket for cuts only asks that the terrain still fails, and doesn't
+  name rule 1. But a cut can take away an outlet, split a floor, or take away the cells that a floor
+  began with, and the saved terrain would then break that rule. For now the rule wins, and `find`
+  passes over such a cut. Another nearly always does as well, but `two-sweeps` with seed 8 ends at
+  5 x 5 cells and not 5 x 4. A checker that needs a steep slope can't lose the slope's lowest cell.
 
 ## Rules that must always hold
 1. Flattening never makes a basin. Each local minimum afterwards was one before, and each basin's
    floor afterwards holds the whole floor of an earlier one. That goes for each step, and for the
-   saved terrain against the one that flattening started from.
+   saved terrain against the one that flattening started from. Cells are followed as cuts move
+   them, and no cut is kept that would break this for the saved terrain.
 2. Flattening sets one cell to a neighbour's height, and leaves the others alone.
-3. The terrain still breaks the property after every step that's kept. With a checker, a saved
-   terrain failed with the same kind as the first failure, after every kept step and in the last
-   check.
+3. The terrain still breaks the property after every step that's kept, cuts included. With a
+   checker, a saved terrain failed with the same kind as the first failure, after every kept step
+   and in the last check.
 4. No step raises the octave count, the width or the height.
 5. Replaying the saved steps from the seed gives the saved grid exactly. A saved `steps.json` always
-   replays to the `grid.txt` beside it.
+   replays to the `grid.txt` beside it, even if an earlier version saved it.
 6. Checking a property never changes the terrain.
 7. The terrain that's shrunk is the first, in the order of seeds, that breaks the property or
    fails the check at the size and octaves that were asked for. "Held" means that none of the seeds
@@ -24,28 +27,35 @@
    beside it, and still shows the seed.
 9. No option or file makes the program generate a terrain of more than 25,000,000 cells.
 10. The only command that's ever run is the one given on this command line. No file records it.
-11. Rules 1, 2, 4 and 5 hold whatever a checker answers.
+11. Rules 1, 2, 4, 5 and 12 hold whatever a checker answers.
+12. A cut takes out one whole row or column, and leaves some cells. The rest close up and keep their
+    heights.
 
 ## Other rules
 - A local minimum is a cell that's strictly lower than all of its (up to eight) neighbours, even on
   the edge. Rule 1 covers flat floors too. A floor that's already there may grow wider.
 - Cells are only lowered, since raising one can dam the cell that drained through it.
-- "The original", whose basins may not be added to, is the terrain that flattening starts from.
-- The window doesn't narrow again after flattening.
+- "The original", whose basins may not be added to, is the terrain that flattening first starts from,
+  even if no cell gets flattened.
+- The window doesn't narrow again after a flattening or a cut.
+- When flattening can do no more, cuts are tried: rows from north to south, and then columns from
+  west to east, starting again after each one that's kept. Then flattening and cutting take turns
+  until neither helps. Each cut is one step.
 - Any failure of a built-in property counts while shrinking, so 3 x 3 level cells is a right answer
   for `flood-downhill`.
 - A panic in a routine that's built in ends the run with exit code 101, and isn't a counterexample.
 - "Smallest" means that when flattening starts, the property would hold with any fewer octaves, or
   with any number of rows or columns cut off any one side. At the end, it would hold with any cell
-  lowered to any neighbour. Two sides at once, several steps at once or another seed may do better.
+  lowered to any neighbour, or after any one cut that rule 1 allows. Two sides at once, several
+  steps at once or another seed may do better.
 - Seeds are tried in order from `--seed`, which is 1 unless it's given, so a search always repeats.
   The seed after the largest is 0.
 - Heights are from 0 to 10,000 mm. The noise allows 32 octaves and 10,000,000 cells a side.
 - A terrain that's too large is refused before any file or folder is touched. `replay` judges the
   size that the file starts from, even if its steps narrow it or an earlier version saved it.
 - The finest octaves are the ones that are dropped.
-- In `steps.json`, a window is placed in the seed's whole landscape, and a flattened cell is counted
-  from the north-west corner of the narrowed grid, from 0.
+- In `steps.json`, a window is placed in the seed's whole landscape. A flattened cell, and a cut's
+  row or column, count from 0 at the north-west corner of the grid as it stands at that step.
 - `find` replaces the three files of an earlier result, and leaves them alone if it finds nothing.
 - If a run is killed, or the disk breaks just as the files change places, there may be no
   `steps.json`, but never one that belongs to another grid. There may also be files whose names end
@@ -57,12 +67,15 @@
   read-only, or is a folder, even an empty one. A folder that it made for them stays.
 - A file that's replaced keeps its permissions. If `grid.txt` or `terrain.ppm` is a link to another
   file in the folder, that file is replaced. If `steps.json` is a link, the link itself is.
-- `replay` refuses a step that adds octaves, leaves the window, doesn't lower its cell, or changes
-  the octaves or the window after a flattening. It says whether the terrain breaks the property, and
-  exits with 0 either way. With `--check`, it gives the checker's verdict alone.
+- `replay` refuses a step that adds octaves, leaves the window, doesn't lower its cell, cuts outside
+  the grid, leaves no cells, or changes the octaves or the window after a flattening or a cut. It
+  takes a cut that adds a basin, since it saves nothing. It says whether the terrain breaks the
+  property, and exits with 0 either way. With `--check`, it gives the checker's verdict alone.
 - A `steps.json` has either a `property` or a checker's `failure`, which is `{"exit-code": 3}` or
   `"timed-out"`. One with both or neither is refused.
 - The picture's tints and slopes are stretched to fit each terrain, so two can't be compared.
+- Whatever a check leaves running is killed when it exits, so a server that the checker needs has to
+  be started before the search.
 - A checker that's killed by signal N and one that exits with 128 + N fail with the same kind.
 - A check's time includes reading its grid and printing, which is slower in the last check, at about
   250 MB a second. When the time is up, the checker is killed with no warning.
