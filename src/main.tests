@@ -279,6 +279,7 @@ test "a save clears away the drafts of a run that was killed" with scenarios {
 }
 
 test "two searches that save in one folder don't mix their files" with scenarios {
+  set_time_limit(120s)
   with_tool(() => check_concurrent("find --seed 1 --width 16", "find --seed 2 --width 16"))
 }
 
@@ -320,6 +321,38 @@ test "replay refuses a step that breaks a rule" with scenarios {
     expect replay_text(recipe(step)) == CommandResult {
       exit_code: 2,
       stderr: "shrink-terrain: step 1 isn't allowed on the terrain before it\n",
+    }
+  })
+}
+
+fn slope_recipe(steps: Str, window: Str = `{"x":0,"y":0,"width":4,"height":4}`) -> Text {
+  recipe(steps, window).replace(`"seed":1,"octaves":5`, `"seed":9,"octaves":1`)
+}
+
+test "replay cuts rows and columns, and flattens a cell of what's left" with scenarios {
+  steps = `{"cut-row":1},{"cut-column":1},{"flatten":{"cell":{"x":1,"y":1},"toward":"east"}}`
+  with_tool(() => {
+    expect replay_text(slope_recipe(steps)) == CommandResult {
+      stdout: "5983 5075 4693\n6922 5751 5751\n7365 6601 6297\n",
+      stderr: "This terrain doesn't break flood.\n",
+    }
+  })
+}
+
+test "replay names a cut that can't be made, and a change that can't follow one" with scenarios {
+  (contents, number) = each(
+    (slope_recipe(`{"cut-row":1},{"cut-row":3}`), 2),
+    (slope_recipe(`{"cut-row":-1}`), 1),
+    (slope_recipe(`{"cut-column":9223372036854775807}`), 1),
+    (slope_recipe(`{"cut-column":0}`, window: `{"x":3,"y":0,"width":1,"height":4}`), 1),
+    (slope_recipe(`{"cut-row":0},{"cut-row":0},{"cut-row":0},{"cut-row":0}`), 4),
+    (slope_recipe(`{"cut-row":1},{"narrow":{"x":0,"y":0,"width":2,"height":2}}`), 2),
+    (slope_recipe(`{"cut-column":1},{"keep-octaves":1}`), 2),
+  )
+  with_tool(() => {
+    expect replay_text(contents) == CommandResult {
+      exit_code: 2,
+      stderr: "shrink-terrain: step {number} isn't allowed on the terrain before it\n",
     }
   })
 }

@@ -98,7 +98,7 @@ pub fn find_by_check(first: Source, tries: Int, checker: Checker) -> (Trail, Fai
 
 // Any other kind of failure counts as a pass, so that it can't replace the one that was found.
 fn shrink_by_check(edit trail: Trail, checker: Checker, failure: Failure) {
-  proved require not trail.specimen.is_flattened
+  proved require not trail.specimen.is_edited
   claim trail.start == old trail.start
   claim before Trail.record(_, _, next) { has_just_failed(next.terrain, failure) }
 
@@ -134,7 +134,7 @@ spec fn extent(source: Source) -> Int {
 }
 
 fn shrink<E>(edit trail: Trail, holds: fn(Terrain) -> Bool fails E) {
-  proved require not trail.specimen.is_flattened
+  proved require not trail.specimen.is_edited
   claim trail.start == old trail.start
   claim is_smallest(trail.specimen, holds)
   claim if fails_throughout(old trail, holds) { fails_throughout(trail, holds) }
@@ -178,8 +178,8 @@ fn try_steps<E>(edit trail: Trail, steps: [Step], holds: fn(Terrain) -> Bool fai
 
 // Tries the fewest octaves first, since a failure that one count hides may show again at another.
 fn drop_octaves<E>(edit trail: Trail, holds: fn(Terrain) -> Bool fails E) -> Bool {
-  proved require not trail.specimen.is_flattened
-  claim not trail.specimen.is_flattened
+  proved require not trail.specimen.is_edited
+  claim not trail.specimen.is_edited
   claim if succeeds and result {
     extent(trail.specimen.source) < extent(old trail.specimen.source)
   }
@@ -196,8 +196,8 @@ fn drop_octaves<E>(edit trail: Trail, holds: fn(Terrain) -> Bool fails E) -> Boo
 }
 
 fn narrow<E>(edit trail: Trail, holds: fn(Terrain) -> Bool fails E) -> Bool {
-  proved require not trail.specimen.is_flattened
-  claim not trail.specimen.is_flattened
+  proved require not trail.specimen.is_edited
+  claim not trail.specimen.is_edited
   claim if succeeds and result {
     extent(trail.specimen.source) < extent(old trail.specimen.source)
   }

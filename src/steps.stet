@@ -1,5 +1,6 @@
 // The steps that shrink a terrain, and the record of them that lets it be made again.
 import json { Json }
+import ./cut { Cut, can_cut, cut_out, is_cut }
 import ./flatten {
   can_flatten, flattened, has_no_new_basin, has_no_new_minimum, is_flattening,
   no_new_basin_carries_over,
@@ -11,33 +12,46 @@ pub type Step =
   | keep_octaves(Octaves)  // drop the finest octaves, and leave this many
   | narrow(Window)         // keep only this part of the landscape
   | flatten(Flattening)
+  | cut_row(Int)
+  | cut_column(Int)
 
 pub Step is Json { casing = :kebab }
 
-// The cell is counted from the corner of the narrowed terrain.
+pub fn Step.cut(self) -> Cut? {
+  match self {
+    :cut_row(y) => Cut.row(y)
+    :cut_column(x) => Cut.column(x)
+    else => none
+  }
+}
+
+// The cell is counted from the corner of the terrain as it stands.
 pub data Flattening is Json { cell: Cell, toward: Direction }
 
 // A terrain on its way to being shrunk.
 pub type Specimen {
   pub readonly source: Source,
   pub readonly terrain: Terrain,
-  pub readonly is_flattened: Bool,
+  pub readonly is_edited: Bool,  // whether it's been flattened or cut
+  pub readonly cuts: List<Cut>,
 }
-  claim @terrain.width == @source.window.width and @terrain.height == @source.window.height
+  claim @terrain.width == @source.window.width - @cuts.count(cut => cut is :column(_))
+  claim @terrain.height == @source.window.height - @cuts.count(cut => cut is :row(_))
   // Flattening starts from the source's own terrain. However many cells have been flattened since,
-  // there's no local minimum or basin that it lacked.
-  claim @is_flattened or @source.ground() == @terrain
+  // only a cut can have made a local minimum or a basin that it lacked.
+  claim @is_edited or (@source.ground() == @terrain and @cuts.is_empty())
   claim @source.ground() is some(original)
-    and has_no_new_minimum(original, @terrain)
-    and has_no_new_basin(original, @terrain)
+    and if @cuts.is_empty() {
+      has_no_new_minimum(original, @terrain) and has_no_new_basin(original, @terrain)
+    }
 
 pub Specimen is Equal
 
 pub fn Specimen.new(source: Source) -> Specimen {
   proved require source.fits()
-  claim result.source == source and not result.is_flattened
+  claim result.source == source and not result.is_edited
 
-  Specimen { source, terrain: source.generate(), is_flattened: false }
+  Specimen { source, terrain: source.generate(), is_edited: false, cuts: [] }
 }
 
 pub spec fn is_no_larger(after: Specimen, before: Specimen) -> Bool {
@@ -46,17 +60,20 @@ pub spec fn is_no_larger(after: Specimen, before: Specimen) -> Bool {
     and after.terrain.height <= before.terrain.height
 }
 
-// Octaves can't come back, the window can't leave its ground, and a cell can only be lowered.
+// Octaves can't come back, the window can't leave its ground, a cell can only be lowered, and a cut
+// has to take some cells and leave some.
 pub spec fn is_allowed(step: Step, specimen: Specimen) -> Bool {
-  Specimen { source, terrain, is_flattened } = specimen
+  Specimen { source, terrain, is_edited, .. } = specimen
   match step {
-    :keep_octaves(octaves) => not is_flattened and octaves <= source.octaves
-    :narrow(Window { x, y, width, height }) => not is_flattened
+    :keep_octaves(octaves) => not is_edited and octaves <= source.octaves
+    :narrow(Window { x, y, width, height }) => not is_edited
       and source.window.covers(x, y)
       and source.window.covers(x + width - 1, y + height - 1)
     :flatten(Flattening { cell, toward }) => terrain.has(cell)
       and terrain.has(cell.neighbour(toward))
       and terrain.at(cell.neighbour(toward)) < terrain.at(cell)
+    :cut_row(y) => terrain.has(Cell { x: 0, y }) and terrain.height != 1
+    :cut_column(x) => terrain.has(Cell { x, y: 0 }) and terrain.width != 1
   }
 }
 
@@ -70,31 +87,48 @@ pub fn Specimen.after(self, step: Step) -> Specimen? {
       and has_no_new_basin(@terrain, next.terrain)
   }
 
+  claim if result is some(next) and step is :cut_row(y) { is_cut(@terrain, next.terrain, :row(y)) }
+  claim if result is some(next) and step is :cut_column(x) {
+    is_cut(@terrain, next.terrain, :column(x))
+  }
+
   // A step changes only what it names.
   claim if result is some(next) {
-    next.is_flattened == (step is :flatten(_))
+    next.is_edited == (step is :flatten(_) | :cut_row(_) | :cut_column(_))
+      and next.cuts == (if step.cut() is some(cut) { @cuts + [cut] } else { @cuts })
       and next.source == match step {
         :keep_octaves(octaves) => Source { ..@source, octaves }
         :narrow(window) => Source { ..@source, window }
-        :flatten(_) => @source
+        :flatten(_) | :cut_row(_) | :cut_column(_) => @source
       }
   }
 
-  // Generating the terrain again would undo any flattening, so those steps have to come first.
+  // Generating the terrain again would undo any flattening or cut, so those steps have to come
+  // first.
   match step {
     :keep_octaves(octaves) => {
-      if @is_flattened or octaves > @source.octaves { return none }
+      if @is_edited or octaves > @source.octaves { return none }
       Specimen(Source { ..@source, octaves })
     }
     :narrow(window) => {
-      if @is_flattened or not @source.window.contains(window) { return none }
+      if @is_edited or not @source.window.contains(window) { return none }
       Specimen(Source { ..@source, window })
     }
     :flatten(Flattening { cell, toward }) => {
       if not can_flatten(@terrain, cell, toward) { return none }
-      Specimen { source: @source, terrain: flattened(@terrain, cell, toward), is_flattened: true }
+      terrain = flattened(@terrain, cell, toward)
+      Specimen { source: @source, terrain, is_edited: true, cuts: copy @cuts }
     }
+    :cut_row(y) => @after_cut(:row(y))
+    :cut_column(x) => @after_cut(:column(x))
   }
+}
+
+fn Specimen.after_cut(self, cut: Cut) -> Specimen? {
+  if not can_cut(@terrain, cut) { return none }
+  var cuts = copy @cuts
+  cuts.push(cut)
+  Specimen { source: @source, terrain: cut_out(@terrain, cut), is_edited: true, cuts }
 }
 
 // What these steps make of the terrain that `start` generates, or none if one isn't allowed.
@@ -104,11 +138,12 @@ pub spec fn outcome(start: Source, steps: [Step]) -> Specimen? {
 }
 
 // The terrain that the steps end with has no local minimum or basin that was lacking before any
-// one of their flattenings, and so before the first.
+// one of the flattenings since their last cut.
 pub proof fn flattening_adds_no_basin(start: Source, steps: [Step], count: Size) {
   require count < steps.size and steps[count] is :flatten(_)
+  require every later in count..steps.size { steps[later].cut() is none }
   claim if outcome(start, steps) is some(last) {
-    last.is_flattened
+    last.is_edited
       and outcome(start, steps[..count]) is some(original)
       and has_no_new_minimum(original.terrain, last.terrain)
       and has_no_new_basin(original.terrain, last.terrain)

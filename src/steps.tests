@@ -28,12 +28,21 @@ test "the window can't grow or slide" {
   expect replay(start, [:narrow(inner), :narrow(window)]) fails ForbiddenStep { number: 2 }
 }
 
-test "flattening comes last" {
+test "the octaves and the window can't change after a flattening or a cut" {
+  edited = each(flatten_top, Step.cut_row(5), Step.cut_column(7))
   step = each(Step.keep_octaves(1), Step.narrow(inner))
-  expect replay(start, [flatten_top, step]) fails ForbiddenStep { number: 2 }
+  expect replay(start, [edited, step]) fails ForbiddenStep { number: 2 }
 }
 
 test "a cell that's off the terrain can't be flattened" {
   step = Step.flatten(Flattening { cell: Cell { x: 8, y: 0 }, toward: :west })
   expect replay(start, [step]) fails ForbiddenStep { number: 1 }
+}
+
+test "a cut counts in the grid as it stands" {
+  rows = start.generate().rows
+  steps: List<Step> = [:cut_row(1), :cut_column(0), :cut_row(1), :cut_column(6)]
+  expect replay(start, steps).terrain.rows == [0, 3, 4, 5].map(y => copy rows[y][1..7])
+  expect replay(start, steps + [Step.cut_row(4)]) fails ForbiddenStep { number: 5 }
+  expect replay(start, steps + [Step.cut_column(6)]) fails ForbiddenStep { number: 5 }
 }

@@ -86,6 +86,20 @@ pub fn Terrain.set(edit self, cell: Cell, elevation: Millimetres) {
   @rows[cell.y][cell.x] = elevation
 }
 
+pub fn Terrain.remove_row(edit self, y: Int) {
+  proved require 0 <= y < @height and @height > 1
+
+  @rows.remove(y)
+  @height -= 1
+}
+
+pub fn Terrain.remove_column(edit self, x: Int) {
+  proved require 0 <= x < @width and @width > 1
+
+  for edit row in @rows { row.remove(x) }
+  @width -= 1
+}
+
 pub fn Terrain.is_edge(self, cell: Cell) -> Bool {
   cell.x == 0 or cell.y == 0 or cell.x == @width - 1 or cell.y == @height - 1
 }
