@@ -1,4 +1,4 @@
-import ./helpers { Patch, sketch }
+import ./helpers { Patch, plain_floors, sketch }
 
 const middle = Cell { x: 1, y: 1 }
 
@@ -21,26 +21,6 @@ test "the cell and its neighbour have to be on the terrain" {
   expect not can_flatten(sketch("12/34"), Cell { x: each(2, -1, Int.max_value()), y: 0 }, :east)
 }
 
-// Lists the floor of each basin. A cell is on one if its water can reach nothing lower.
-fn floors(terrain: Terrain) -> List<Set<Cell>> {
-  var found = List<Set<Cell>>()
-  for start in terrain.cells() {
-    var wet: List<Cell> = [start], done = 0
-    while done < wet.size {
-      cell = wet[done]
-      done += 1
-      for next in terrain.cells() {
-        is_near = (next.x - cell.x).abs() <= 1 and (next.y - cell.y).abs() <= 1
-        if is_near and terrain.at(next) <= terrain.at(cell) { wet.push_unique(next) }
-      }
-    }
-
-    if wet.all(cell => terrain.at(cell) == terrain.at(start)) { found.push_unique(Set.of(wet)) }
-  }
-
-  found
-}
-
 test "however many cells are flattened, each basin is one of the original's" (
   patch: Patch,
   moves: List<(u8, Direction)>,
@@ -53,8 +33,8 @@ test "however many cells are flattened, each basin is one of the original's" (
     if can_flatten(terrain, cell, toward) { terrain = flattened(terrain, cell, toward) }
   }
 
-  before = floors(original)
-  after = floors(terrain)
+  before = plain_floors(original)
+  after = plain_floors(terrain)
   expect after.size <= before.size
   for floor in after { expect before.any(earlier => floor.has_all(earlier)) }
 }

@@ -1,3 +1,4 @@
+import ./cut { Cut }
 import ./terrain { Cell, Millimetres, Terrain }
 
 // Builds a terrain from rows of one-digit heights, as in "555/505/555".
@@ -14,6 +15,49 @@ pub data Patch { width: SmallSide, height: SmallSide, levels: [Level; 49] }
 
 pub fn Patch.terrain(self) -> Terrain {
   Terrain.filled_by(@width, @height, cell => @levels[cell.y * 7 + cell.x])
+}
+
+// Lists the floor of each basin. A cell is on one if its water can reach nothing lower.
+pub fn plain_floors(terrain: Terrain) -> List<Set<Cell>> {
+  var found = List<Set<Cell>>()
+  for start in terrain.cells() {
+    var wet: List<Cell> = [start], done = 0
+    while done < wet.size {
+      cell = wet[done]
+      done += 1
+      for next in terrain.cells() {
+        is_near = (next.x - cell.x).abs() <= 1 and (next.y - cell.y).abs() <= 1
+        if is_near and terrain.at(next) <= terrain.at(cell) { wet.push_unique(next) }
+      }
+    }
+
+    if wet.all(cell => terrain.at(cell) == terrain.at(start)) { found.push_unique(Set.of(wet)) }
+  }
+
+  found
+}
+
+// Lists the floors of `terrain`, with each cell named by where it was in `original`.
+fn floors_before_cuts(original: Terrain, cuts: [Cut], terrain: Terrain) -> List<Set<Cell>> {
+  var rows = List.filled_by(original.height, y => y)
+  var columns = List.filled_by(original.width, x => x)
+  for cut in cuts {
+    match cut {
+      :row(y) => rows.remove(y)
+      :column(x) => columns.remove(x)
+    }
+  }
+
+  plain_floors(terrain).map(floor => {
+    Set.of(floor.map(cell => Cell { x: columns[cell.x], y: rows[cell.y] }))
+  })
+}
+
+// Says whether each of the terrain's floors holds the whole of one of the original's.
+pub fn has_original_floors(original: Terrain, cuts: [Cut], terrain: Terrain) -> Bool {
+  before = plain_floors(original)
+  floors_before_cuts(original, cuts, terrain)
+    .all(floor => { before.any(earlier => floor.has_all(earlier)) })
 }
 
 // Reads a grid's text back.
