@@ -197,6 +197,27 @@ test "find shrinks the first failure, and only keeps a step that fails in the sa
   })
 }
 
+test "a cut is only kept if it fails in the same way, and adds no basin" {
+  (answer, grid, shrunk) = each(
+    (3, "9609\n", "1 step to 1 x 1"),
+    (0, "9609 9690\n", "0 steps to 2 x 1"),
+    (1, "9609 9690\n", "0 steps to 2 x 1"),
+  )
+  with_tool(() => {
+    // These are a seed, four windows, a flattening, the eastern column's cut and the last check.
+    // Without the western column, the other cell would be a new pit.
+    answer_with([3, 0, 0, 0, 0, 0, answer, 3])
+    expect run_command(tiny_search) == CommandResult {
+      stdout: grid,
+      stderr: "Seed 7 breaks the check (exit code 3) with 2 x 1 cells and 1 octave.\n"
+        + "Shrunk in {shrunk} cells and 1 octave.\ncheck 8\n",
+    }
+
+    expect Exec.stdin_of(6) == "9609\n" and Exec.stdin_of(7) == grid
+    expect run_command("replay counterexample/steps.json").stdout == grid
+  })
+}
+
 test "a checker that hangs is a failure to shrink" {
   with_tool(() => {
     Exec.register("sh", Script { steps: [:sleep(1s)] })
@@ -230,9 +251,9 @@ test "nothing is saved if the last check passes, or fails in another way" {
 }
 
 test "whenever the checker can't be run, the search ends and nothing is saved" {
-  // These are two seeds, four cuts, a flattening and the last check.
-  answers = [0, 3, 0, 0, 0, 0, 3, 3]
-  (count, code) = (each(0..8), each(126, 127))
+  // These are two seeds, four windows, a flattening, a cut and the last check.
+  answers = [0, 3, 0, 0, 0, 0, 3, 3, 3]
+  (count, code) = (each(0..9), each(126, 127))
   with_tool(() => {
     answer_with(answers[..count] + [code])
     expect search_without_saving() == CommandResult {
@@ -259,8 +280,8 @@ test "find refuses options that don't go together, and a terrain that's too larg
 
 test "the picture's dots are the cells that the last check lists" {
   with_tool(() => {
-    // Only the first terrain fails, so four cuts and a flattening are tried in vain.
-    for code in [3, 0, 0, 0, 0, 0] {
+    // Only the first terrain fails, so four windows, a flattening and a cut are tried in vain.
+    for code in [3, 0, 0, 0, 0, 0, 0] {
       Exec.register_once("sh", Script { code, steps: [:stdout("0 0\n")] })
     }
 

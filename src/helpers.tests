@@ -37,8 +37,8 @@ pub fn plain_floors(terrain: Terrain) -> List<Set<Cell>> {
   found
 }
 
-// Lists the floors of `terrain`, with each cell named by where it was in `original`.
-fn floors_before_cuts(original: Terrain, cuts: [Cut], terrain: Terrain) -> List<Set<Cell>> {
+// Says where a cell was in `original`, before these cuts.
+pub fn before_cuts(original: Terrain, cuts: [Cut], cell: Cell) -> Cell {
   var rows = List.filled_by(original.height, y => y)
   var columns = List.filled_by(original.width, x => x)
   for cut in cuts {
@@ -48,16 +48,16 @@ fn floors_before_cuts(original: Terrain, cuts: [Cut], terrain: Terrain) -> List<
     }
   }
 
-  plain_floors(terrain).map(floor => {
-    Set.of(floor.map(cell => Cell { x: columns[cell.x], y: rows[cell.y] }))
-  })
+  Cell { x: columns[cell.x], y: rows[cell.y] }
 }
 
 // Says whether each of the terrain's floors holds the whole of one of the original's.
 pub fn has_original_floors(original: Terrain, cuts: [Cut], terrain: Terrain) -> Bool {
   before = plain_floors(original)
-  floors_before_cuts(original, cuts, terrain)
-    .all(floor => { before.any(earlier => floor.has_all(earlier)) })
+  plain_floors(terrain).all(floor => {
+    cells = Set.of(floor.map(cell => before_cuts(original, cuts, cell)))
+    before.any(earlier => cells.has_all(earlier))
+  })
 }
 
 // Reads a grid's text back.

@@ -187,14 +187,15 @@ fn report_held(subject: Str, tries: Tries) -> u8 {
 }
 
 fn summary(broken: Broken, trail: Trail) -> Text {
+  Trail { start, specimen, .. } = trail
+  first = extent(start.window.width, start.window.height, start.octaves)
+  last = extent(specimen.terrain.width, specimen.terrain.height, specimen.source.octaves)
   step_count = trail.steps.size.with_noun("step", "steps")
-  "Seed {trail.start.seed} breaks {broken.label()} with {extent(trail.start)}.\n"
-    + "Shrunk in {step_count} to {extent(trail.specimen.source)}."
+  "Seed {start.seed} breaks {broken.label()} with {first}.\nShrunk in {step_count} to {last}."
 }
 
-fn extent(source: Source) -> Text {
-  octaves = source.octaves.with_noun("octave", "octaves")
-  "{source.window.width} x {source.window.height} cells and {octaves}"
+fn extent(width: Side, height: Side, octaves: Octaves) -> Text {
+  "{width} x {height} cells and {octaves.with_noun("octave", "octaves")}"
 }
 
 fn replay(steps_file: Path, recheck: Recheck) -> u8 {

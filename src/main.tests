@@ -22,6 +22,34 @@ test "find prints the smallest terrain, and says how it got there" with scenario
   })
 }
 
+test "find cuts out the rows and columns that the failure doesn't need" with scenarios {
+  // Seed 28 is flattened again after its cut.
+  (seed, shrunk, grid) = each(
+    (
+      2,
+      "176 steps to 5 x 4 cells and 1 octave",
+      "592 592 592 592 577\n592 577 577 577 577\n592 577 592 577 577\n592 592 592 577 577\n",
+    ),
+    (
+      28,
+      "66 steps to 5 x 4 cells and 2 octaves",
+      "1536 1651 1651 1651 1651\n1536 1651 1536 1536 1651\n"
+        + "1536 1536 1651 1536 1651\n1536 1536 1651 1651 1651\n",
+    ),
+  )
+  with_tool(() => {
+    expect run_command("find --property two-sweeps --seed {seed}") == CommandResult {
+      stdout: grid,
+      stderr: "Seed {seed} breaks two-sweeps with 64 x 64 cells and 5 octaves.\n"
+        + "Shrunk in {shrunk}.\n",
+    }
+
+    expect_picture_of_grid(:two_sweeps)
+    expect run_command("replay counterexample/steps.json")
+      == CommandResult { stdout: grid, stderr: "This terrain breaks two-sweeps.\n" }
+  })
+}
+
 test "the options choose the property and the terrains" with scenarios {
   with_tool(() => {
     found =
@@ -138,7 +166,7 @@ test "a folder in the picture's place costs neither the earlier result nor the n
     expect run_command("find --property two-sweeps --seed 472 --out kept") == CommandResult {
       exit_code: 2,
       stderr: "Seed 472 breaks two-sweeps with 64 x 64 cells and 5 octaves.\n"
-        + "Shrunk in 200 steps to 9 x 8 cells and 1 octave.\n"
+        + "Shrunk in 208 steps to 5 x 4 cells and 1 octave.\n"
         + "shrink-terrain: \"kept/terrain.ppm\": it's a folder\n",
     }
 

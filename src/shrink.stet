@@ -4,8 +4,8 @@ import ./checker { Checker, Failure, has_just_failed }
 import ./flatten { can_flatten }
 import ./noise { Source, Window }
 import ./smallest {
-  holds_on, is_lost_by, is_one_strip_less, is_smallest, needs_its_height, needs_its_octaves,
-  needs_its_window,
+  holds_on, is_lost_by, is_one_strip_less, is_smallest, needs_its_height, needs_its_lines,
+  needs_its_octaves, needs_its_window,
 }
 import ./steps { Flattening, Step, Trail, outcome }
 import ./terrain { Cell, Direction, Side, Terrain }
@@ -147,13 +147,17 @@ fn shrink<E>(edit trail: Trail, holds: fn(Terrain) -> Bool fails E) {
 
   spec narrowed = trail.specimen.source
   prove needs_its_octaves(narrowed, holds) and needs_its_window(narrowed, holds)
-  while flatten_cells(edit trail, holds) {
-    decreases trail.specimen.terrain.volume()
+
+  // A cut gives cells new neighbours to be lowered to, and lowering them may free another line.
+  _ = flatten_fully(edit trail, holds)
+  while cut_fully(edit trail, holds) and flatten_fully(edit trail, holds) {
+    decreases trail.specimen.terrain.width + trail.specimen.terrain.height
     invariant trail.specimen.source == narrowed
   }
 }
 
 // Keeps the first of these steps that's allowed and leaves the property failing, if there is one.
+// A cut that adds a basin is passed over, with no check.
 fn try_steps<E>(edit trail: Trail, steps: [Step], holds: fn(Terrain) -> Bool fails E) -> Bool {
   claim if fails_throughout(old trail, holds) { fails_throughout(trail, holds) }
   claim if succeeds and result {
@@ -167,6 +171,7 @@ fn try_steps<E>(edit trail: Trail, steps: [Step], holds: fn(Terrain) -> Bool fai
 
   for step in steps {
     next = trail.specimen.after(step) else continue
+    if step.cut() is not none and next.has_new_basin() { continue }
     if not holds(next.terrain) {
       trail.record(step, next)
       return true
@@ -258,6 +263,25 @@ fn trimmed(window: Window, cuts: [Side]) -> List<Window> {
   windows
 }
 
+// Flattens cells until no more can be, and returns whether any was.
+fn flatten_fully<E>(edit trail: Trail, holds: fn(Terrain) -> Bool fails E) -> Bool {
+  claim if fails_throughout(old trail, holds) { fails_throughout(trail, holds) }
+  claim trail.specimen.source == old trail.specimen.source
+  claim if succeeds and not result { identical(trail, old trail) }
+  claim if succeeds {
+    every cell: Cell { needs_its_height(cell, trail.specimen, holds) }
+  }
+
+  var has_changed = false
+  while flatten_cells(edit trail, holds) {
+    decreases trail.specimen.terrain.volume()
+
+    has_changed = true
+  }
+
+  has_changed
+}
+
 // Tries to flatten each cell once, and returns whether any was.
 fn flatten_cells<E>(edit trail: Trail, holds: fn(Terrain) -> Bool fails E) -> Bool {
   claim if fails_throughout(old trail, holds) { fails_throughout(trail, holds) }
@@ -340,4 +364,26 @@ fn flattenings(terrain: Terrain, cell: Cell) -> List<Step> {
   steps = downhill.map(toward => Step.flatten(Flattening { cell, toward }))
   prove every toward in downhill { steps.has(:flatten(Flattening { cell, toward })) }
   steps
+}
+
+// Cuts out rows and columns until no more can be, and returns whether any was.
+fn cut_fully<E>(edit trail: Trail, holds: fn(Terrain) -> Bool fails E) -> Bool {
+  claim if fails_throughout(old trail, holds) { fails_throughout(trail, holds) }
+  claim trail.specimen.source == old trail.specimen.source
+  claim if succeeds and not result { identical(trail, old trail) }
+  claim if succeeds { needs_its_lines(trail.specimen, holds) }
+
+  var has_changed = false
+  while try_steps(edit trail, line_cuts(trail.specimen.terrain), holds) {
+    decreases trail.specimen.terrain.width + trail.specimen.terrain.height
+
+    has_changed = true
+  }
+
+  has_changed
+}
+
+// Lists a cut for each row from north to south, and then for each column from west to east.
+fn line_cuts(terrain: Terrain) -> List<Step> {
+  List.filled_by(terrain.height, Step.cut_row) + List.filled_by(terrain.width, Step.cut_column)
 }

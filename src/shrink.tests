@@ -1,6 +1,6 @@
 import random
 import ./drainage { Property }
-import ./helpers { sketch }
+import ./helpers { before_cuts, has_original_floors, sketch }
 import ./plain
 import ./steps { Specimen, replay }
 
@@ -83,14 +83,13 @@ test "cells that the failure doesn't need end up level" (seed: u64) {
 }
 
 test "a basin that raising pits misses shrinks to a small floor inside a level rim" {
-  // Seed 3's two lowest cells touch at a corner, so its window stays larger.
-  (seed, size, rim_size) = each((1, 12, 10), (2, 12, 10), (3, 16, 12))
-  first = source(u64(seed), 5, 64, 64)
+  // Seed 3's two lowest cells touch at a corner, so it takes a cut to bring them side by side.
+  first = source(u64(each(1, 2, 3)), 5, 64, 64)
   specimen = counterexample(first, terrain => Property.raise_pits.holds(terrain)).specimen
   heights = specimen.terrain.rows.flat_map(row => row)
   expect specimen.source.octaves == 1 and levels(specimen.terrain) == 2
-  expect heights.size == size and heights.count(each => each == heights.max()) == rim_size
-  expect Property.raise_pits.faulty_cells(specimen.terrain).size == size - rim_size
+  expect heights.size == 12 and heights.count(each => each == heights.max()) == 10
+  expect Property.raise_pits.faulty_cells(specimen.terrain).size == 2
 }
 
 test "a cell is offered each lower height once, and the lowest first" {
@@ -102,6 +101,54 @@ test "a cell is offered each lower height once, and the lowest first" {
 // This goes by the plain version of the property, which the shrinker doesn't use.
 fn breaks(property: Property, terrain: Terrain) -> Bool {
   not plain.faulty_cells(property, plain.grid_of(terrain)).is_empty()
+}
+
+fn has_no_added_floor(specimen: Specimen) -> Bool {
+  has_original_floors(specimen.source.generate(), specimen.cuts, specimen.terrain)
+}
+
+// Lists the cuts that leave some cells, in the order that they're to be tried.
+fn possible_cuts(terrain: Terrain) -> List<Step> {
+  var steps = List<Step>()
+  if terrain.height > 1 {
+    for y in 0..terrain.height { steps.push(:cut_row(y)) }
+  }
+
+  if terrain.width > 1 {
+    for x in 0..terrain.width { steps.push(:cut_column(x)) }
+  }
+
+  steps
+}
+
+// Finds the first cut that keeps the failure and adds no basin.
+fn first_good_cut(specimen: Specimen, holds: readonly fn(Terrain) -> Bool) -> Step? {
+  possible_cuts(specimen.terrain).first_where(step => {
+    next = specimen.after(step) else panic("a possible cut was refused")
+    not holds(next.terrain) and has_no_added_floor(next)
+  })
+}
+
+fn can_be_flattened(specimen: Specimen, holds: readonly fn(Terrain) -> Bool) -> Bool {
+  specimen.terrain.cells().any(cell => Direction.all.any(toward => {
+    specimen.after(:flatten(Flattening { cell, toward })) is some(next) and not holds(next.terrain)
+  }))
+}
+
+// Cuts only begin once flattening is stuck. Each is the first that works, and they go on until none
+// does.
+fn expect_turns(trail: Trail, holds: readonly fn(Terrain) -> Bool) {
+  var specimen = Specimen(trail.start), is_cutting = false
+  for step in trail.steps {
+    is_cut = step is :cut_row(_) | :cut_column(_)
+    if is_cut and not is_cutting { expect not can_be_flattened(specimen, holds) }
+    if is_cut { expect first_good_cut(specimen, holds) == step }
+    if is_cutting and not is_cut { expect first_good_cut(specimen, holds) is none }
+    is_cutting = is_cut
+    specimen = specimen.after(step) else panic("a forbidden step was kept")
+  }
+
+  expect first_good_cut(specimen, holds) is none and not can_be_flattened(specimen, holds)
 }
 
 fn expect_sound_steps(property: Property, trail: Trail) {
@@ -116,7 +163,7 @@ fn expect_sound_steps(property: Property, trail: Trail) {
     before = after
   }
 
-  expect breaks(property, trail.specimen.terrain)
+  expect breaks(property, trail.specimen.terrain) and has_no_added_floor(trail.specimen)
   expect replay(trail.start, trail.steps) == trail.specimen
 }
 
@@ -161,7 +208,36 @@ test "each shortcut's failure is found, and shrunk as far as a step can" (seed: 
     trail = counterexample(source(seed, 6, 10, 10), terrain => property.holds(terrain))
     expect_sound_steps(property, trail)
     expect_smallest(property, trail.specimen)
+    expect_turns(trail, terrain => property.holds(terrain))
   }
+}
+
+// One terrain in eight fails, with no pattern to it, unless it's very small.
+fn passes_by_chance(terrain: Terrain) -> Bool {
+  var hash = u64(terrain.width)
+  for cell in terrain.cells() {
+    hash = (hash +% u64(terrain.at(cell))) *% 0x9e37_79b9_7f4a_7c15
+  }
+
+  terrain.cells().size < 6 or hash >> 61 > 0
+}
+
+test "flattening and cutting take turns, with rows before columns" (seed: u64) {
+  original = source(seed, 4, 7, 6)
+  whole = original.generate()
+  trail = counterexample(original, terrain => terrain != whole and passes_by_chance(terrain))
+  expect_turns(trail, terrain => terrain != whole and passes_by_chance(terrain))
+}
+
+// Without the rule about basins, this would end at 5 x 4 cells.
+test "a cut that would add a basin is passed over, though the failure would stay" {
+  trail = counterexample(source(8, 5, 64, 64), terrain => Property.two_sweeps.holds(terrain))
+  specimen = trail.specimen
+  expect specimen.terrain.width == 5 and specimen.terrain.height == 5
+  expect has_no_added_floor(specimen)
+  expect possible_cuts(specimen.terrain).any(step => {
+    specimen.after(step) is some(next) and breaks(:two_sweeps, next.terrain)
+  })
 }
 
 // At 26 x 38 cells, this valley stops failing without its last 1, 2, 4, 9 or 19 rows, but fails
@@ -196,6 +272,11 @@ test "whatever a checker answers, shrinking ends, makes no pit and replays" (
   expect replay(trail.start, trail.steps) == trail.specimen
   expect List.filled_by(trail.steps.size + 1, n => replay(trail.start, trail.steps[..n]).terrain)
     == failed
-  original = pits(trail.specimen.source.generate())
-  expect pits(trail.specimen.terrain).all(pit => original.has(pit))
+  original = trail.specimen.source.generate()
+  first_pits = pits(original)
+  expect pits(trail.specimen.terrain).all(pit => {
+    first_pits.has(before_cuts(original, trail.specimen.cuts, pit))
+  })
+
+  expect has_no_added_floor(trail.specimen)
 }

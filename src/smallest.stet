@@ -1,7 +1,7 @@
 // What it means for a counterexample to be as small as the shrinker can make it. Only claims use
 // this.
 import ./noise { Source, Window }
-import ./steps { Flattening, Specimen, Step, is_allowed }
+import ./steps { Flattening, Specimen, Step, is_allowed, keeps_its_basins }
 import ./terrain { Cell, Direction, Terrain }
 
 // The property holds on this source's terrain, before any flattening.
@@ -32,13 +32,16 @@ pub spec fn needs_its_window(source: Source, holds: readonly fn(Terrain) -> Bool
   }
 }
 
-// The failure is lost by this step, unless the step isn't allowed.
+// The failure is lost by this step, unless the step isn't allowed, or is a cut that adds a basin.
 pub spec fn is_lost_by(
   step: Step,
   specimen: Specimen,
   holds: readonly fn(Terrain) -> Bool,
 ) -> Bool {
-  if is_allowed(step, specimen) { specimen.after(step) is some(next) and holds(next.terrain) }
+  if is_allowed(step, specimen) {
+    specimen.after(step) is some(next)
+      and (holds(next.terrain) or (step.cut() is not none and not keeps_its_basins(next)))
+  }
 }
 
 // The failure is lost if this cell is lowered to any neighbour's height.
@@ -52,9 +55,17 @@ pub spec fn needs_its_height(
   }
 }
 
+// No one row or column can be cut out.
+pub spec fn needs_its_lines(specimen: Specimen, holds: readonly fn(Terrain) -> Bool) -> Bool {
+  every index: Int {
+    is_lost_by(:cut_row(index), specimen, holds) and is_lost_by(:cut_column(index), specimen, holds)
+  }
+}
+
 // Octaves and the window are judged on the terrain that flattening started from.
 pub spec fn is_smallest(specimen: Specimen, holds: readonly fn(Terrain) -> Bool) -> Bool {
   needs_its_octaves(specimen.source, holds)
     and needs_its_window(specimen.source, holds)
+    and needs_its_lines(specimen, holds)
     and every cell: Cell { needs_its_height(cell, specimen, holds) }
 }

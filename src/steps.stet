@@ -1,5 +1,6 @@
 // The steps that shrink a terrain, and the record of them that lets it be made again.
 import json { Json }
+import ./basins { adds_basin, has_only_original_basins }
 import ./cut { Cut, can_cut, cut_out, is_cut }
 import ./flatten {
   can_flatten, flattened, has_no_new_basin, has_no_new_minimum, is_flattening,
@@ -131,6 +132,18 @@ fn Specimen.after_cut(self, cut: Cut) -> Specimen? {
   Specimen { source: @source, terrain: cut_out(@terrain, cut), is_edited: true, cuts }
 }
 
+// There's no basin that was lacking when flattening started.
+pub spec fn keeps_its_basins(specimen: Specimen) -> Bool {
+  specimen.source.ground() is some(original)
+    and has_only_original_basins(original, specimen.cuts, specimen.terrain)
+}
+
+pub fn Specimen.has_new_basin(self) -> Bool {
+  claim result == not keeps_its_basins(self)
+
+  adds_basin(@source.generate(), @cuts, @terrain)
+}
+
 // What these steps make of the terrain that `start` generates, or none if one isn't allowed.
 pub spec fn outcome(start: Source, steps: [Step]) -> Specimen? {
   last = steps.last() else return generated(start)
@@ -172,6 +185,7 @@ pub type Trail {
   pub readonly specimen: Specimen,
 }
   claim outcome(@start, @steps) == @specimen
+  claim keeps_its_basins(@specimen)
 
 pub fn Trail.new(start: Source) -> Trail {
   proved require start.fits()
@@ -183,6 +197,7 @@ pub fn Trail.new(start: Source) -> Trail {
 // `next` is passed in because the caller has already made it, to try the step out.
 pub fn Trail.record(edit self, step: Step, take next: Specimen) {
   proved require @specimen.after(step) == next
+  proved require step.cut() is none or keeps_its_basins(next)
   claim @start == old @start and @steps == old @steps + [step] and @specimen == old next
 
   @steps.push(step)

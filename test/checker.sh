@@ -80,6 +80,22 @@ expect_exit 0 "$PROGRAM" replay counterexample/steps.json
 diff out counterexample/grid.txt
 expect_text err 'exit code 3'
 
+# Nor does it when the middle of a slope is cut out.
+cat > slope.awk <<'END_OF_FILE'
+# Exits with 3 if the first row falls at every cell from west to east, by over 3000 mm in all.
+# Exits with 1, as a crash would, on a grid of fewer than three columns.
+NR == 1 {
+  if (NF < 3) exit 1
+  for (x = 2; x <= NF; x++) if ($x + 0 >= $(x - 1) + 0) exit 0
+  exit ($1 - $NF > 3000) ? 3 : 0
+}
+END_OF_FILE
+expect_exit 0 "$PROGRAM" find --check 'awk -f slope.awk' --seed 23 --width 12 --height 2 --octaves 1
+echo '6079 3299 2798' | diff - out
+expect_text err 'Shrunk in 7 steps to 3 x 1 cells and 1 octave'
+expect_exit 0 "$PROGRAM" replay counterexample/steps.json
+diff out counterexample/grid.txt
+
 expect_exit 0 "$PROGRAM" find --check 'sleep 30; true' --timeout 300 \
   --seed 7 --width 2 --height 1 --octaves 1
 echo 9609 | diff - out
