@@ -1,8 +1,10 @@
 // Says whether a terrain that's been cut has a basin that it didn't start with. Flattening can't
 // make one, but a cut can take away an outlet, split a floor, or take away a floor's first cells.
 import ./cut { Cut, place_after }
-import ./flatten { Floor, can_flatten, is_floor, is_within }
-import ./terrain { Cell, Direction, Terrain }
+import ./flatten { Floor, can_flatten, is_floor, is_local_minimum, is_within, touches }
+import ./terrain { Cell, Direction, Terrain, max_side }
+
+part proofs/basins
 
 // Where a cell is after all of these cuts, or none if one of them took it.
 pub spec fn place_after_all(cuts: [Cut], cell: Cell) -> Cell? {
@@ -23,6 +25,17 @@ pub spec fn has_only_original_basins(original: Terrain, cuts: [Cut], terrain: Te
     if is_floor(terrain, floor) {
       any earlier: Floor {
         is_floor(original, earlier) and ends_up_within(earlier, cuts, floor)
+      }
+    }
+  }
+}
+
+// Each local minimum in `terrain` is one of the original's, wherever the cuts moved it.
+pub spec fn has_only_original_minima(original: Terrain, cuts: [Cut], terrain: Terrain) -> Bool {
+  every cell: Cell {
+    if is_local_minimum(terrain, cell) {
+      any earlier: Cell {
+        is_local_minimum(original, earlier) and place_after_all(cuts, earlier) == cell
       }
     }
   }
@@ -78,31 +91,112 @@ fn floors(terrain: Terrain) -> List<Flat> {
   }
 
   var found = List<Flat>(), seen = Set<Cell>()
-  for start in terrain.cells() {
+  cells = terrain.cells()
+  for index, start in cells {
+    invariant every done in cells[..index] { seen.has(done) }
+    invariant every flat in found { is_floor(terrain, flat.as_floor()) }
+    invariant every floor: Floor {
+      if is_floor(terrain, floor) and seen.has(floor.cells[0]) {
+        any flat in found { is_within(flat.as_floor(), floor) }
+      }
+    }
+
     if seen.has(start) { continue }
     flat = flat_around(terrain, start)
     seen.extend(flat.cells)
-    if not flat.cells.any(cell => can_drain(terrain, cell)) { found.push(flat) }
+    if not flat.has_outlet(terrain) { found.push(flat) }
   }
 
   found
 }
 
+// The cells are level, and no others beside them are at that level.
+spec fn is_whole(terrain: Terrain, flat: Flat) -> Bool {
+  flat.cells.size > 0 and every cell in flat.cells {
+    terrain.has(cell) and terrain.at(cell) == flat.level and every other: Cell {
+      if is_level_beside(terrain, cell, other) { flat.cells.has(other) }
+    }
+  }
+}
+
+spec fn is_level_beside(terrain: Terrain, cell: Cell, other: Cell) -> Bool {
+  terrain.has(cell)
+    and terrain.has(other)
+    and touches(cell, other)
+    and terrain.at(other) == terrain.at(cell)
+}
+
+fn Flat.has_outlet(self, terrain: Terrain) -> Bool {
+  proved require is_whole(terrain, self)
+  claim if not result { is_floor(terrain, @as_floor()) }
+  claim every floor: Floor {
+    if is_floor(terrain, floor) and is_within(@as_floor(), floor) { not result }
+  }
+
+  @cells.any(cell => can_drain(terrain, cell))
+}
+
 fn can_drain(terrain: Terrain, cell: Cell) -> Bool {
+  proved require terrain.has(cell)
+  claim result == any other: Cell {
+    terrain.has(other) and touches(cell, other) and terrain.at(other) < terrain.at(cell)
+  }
+
+  proof directions_lead_all_around(cell)
   Direction.all.any(toward => can_flatten(terrain, cell, toward))
 }
 
 fn flat_around(terrain: Terrain, start: Cell) -> Flat {
-  level = terrain.at(start)
-  var reached = Set.of([start]), pending: List<Cell> = [start]
-  while pending.pop() is some(cell) {
-    for direction in Direction.all {
-      next = cell.neighbour(direction)
-      if terrain.has(next) and terrain.at(next) == level and reached.add(next) {
-        pending.push(next)
-      }
+  proved require terrain.has(start)
+  claim is_whole(terrain, result) and result.cells.has(start)
+
+  // A floor has all of the flat or none of it.
+  claim every floor: Floor {
+    if is_floor(terrain, floor) {
+      every cell in result.cells { floor.cells.has(cell) == floor.cells.has(start) }
     }
   }
 
+  level = terrain.at(start)
+  var reached = Set<Cell>(), pending: List<Cell> = [start]
+  while pending.pop() is some(cell) {
+    decreases (terrain.cells().count(other => not reached.has(other)), pending.size)
+    invariant reached.has(start) or pending.has(start)
+    invariant every met in pending { is_alike(terrain, met, start) }
+    invariant every met: Cell {
+      if reached.has(met) { is_alike(terrain, met, start) }
+    }
+
+    invariant every met: Cell {
+      every other: Cell {
+        if reached.has(met) and is_level_beside(terrain, met, other) {
+          reached.has(other) or pending.has(other)
+        }
+      }
+    }
+
+    if reached.add(cell) { pending.extend(level_neighbours(terrain, cell)) }
+  }
+
   Flat { cells: reached.into_list(), level }
+}
+
+// The two cells are as high as each other, and are on the same floors.
+spec fn is_alike(terrain: Terrain, cell: Cell, other: Cell) -> Bool {
+  terrain.has(cell)
+    and terrain.has(other)
+    and terrain.at(cell) == terrain.at(other)
+    and every floor: Floor {
+      if is_floor(terrain, floor) { floor.cells.has(cell) == floor.cells.has(other) }
+    }
+}
+
+fn level_neighbours(terrain: Terrain, cell: Cell) -> List<Cell> {
+  proved require terrain.has(cell)
+  claim every other: Cell { result.has(other) == is_level_beside(terrain, cell, other) }
+  claim every other in result { is_alike(terrain, other, cell) }
+
+  proof directions_lead_all_around(cell)
+  around = Direction.all.map(toward => cell.neighbour(toward))
+  around.filter(other => terrain.has(other) and terrain.at(other) == terrain.at(cell))
 }

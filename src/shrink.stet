@@ -133,6 +133,9 @@ spec fn extent(source: Source) -> Int {
   source.octaves + source.window.width + source.window.height
 }
 
+// Each cut makes this smaller.
+spec fn lines(terrain: Terrain) -> Int { terrain.width + terrain.height }
+
 fn shrink<E>(edit trail: Trail, holds: fn(Terrain) -> Bool fails E) {
   proved require not trail.specimen.is_edited
   claim trail.start == old trail.start
@@ -151,7 +154,7 @@ fn shrink<E>(edit trail: Trail, holds: fn(Terrain) -> Bool fails E) {
   // A cut gives cells new neighbours to be lowered to, and lowering them may free another line.
   _ = flatten_fully(edit trail, holds)
   while cut_fully(edit trail, holds) and flatten_fully(edit trail, holds) {
-    decreases trail.specimen.terrain.width + trail.specimen.terrain.height
+    decreases lines(trail.specimen.terrain)
     invariant trail.specimen.source == narrowed
   }
 }
@@ -268,6 +271,7 @@ fn flatten_fully<E>(edit trail: Trail, holds: fn(Terrain) -> Bool fails E) -> Bo
   claim if fails_throughout(old trail, holds) { fails_throughout(trail, holds) }
   claim trail.specimen.source == old trail.specimen.source
   claim if succeeds and not result { identical(trail, old trail) }
+  claim lines(trail.specimen.terrain) == lines(old trail.specimen.terrain)
   claim if succeeds {
     every cell: Cell { needs_its_height(cell, trail.specimen, holds) }
   }
@@ -286,6 +290,7 @@ fn flatten_fully<E>(edit trail: Trail, holds: fn(Terrain) -> Bool fails E) -> Bo
 fn flatten_cells<E>(edit trail: Trail, holds: fn(Terrain) -> Bool fails E) -> Bool {
   claim if fails_throughout(old trail, holds) { fails_throughout(trail, holds) }
   claim trail.specimen.source == old trail.specimen.source
+  claim lines(trail.specimen.terrain) == lines(old trail.specimen.terrain)
   claim if succeeds and result {
     trail.specimen.terrain.volume() < (old trail).specimen.terrain.volume()
   }
@@ -311,6 +316,7 @@ fn flatten_cells<E>(edit trail: Trail, holds: fn(Terrain) -> Bool fails E) -> Bo
 
 fn flatten_cell<E>(edit trail: Trail, cell: Cell, holds: fn(Terrain) -> Bool fails E) -> Bool {
   claim trail.specimen.source == old trail.specimen.source
+  claim lines(trail.specimen.terrain) == lines(old trail.specimen.terrain)
   claim if succeeds and result {
     trail.specimen.terrain.volume() < (old trail).specimen.terrain.volume()
   }
@@ -371,11 +377,16 @@ fn cut_fully<E>(edit trail: Trail, holds: fn(Terrain) -> Bool fails E) -> Bool {
   claim if fails_throughout(old trail, holds) { fails_throughout(trail, holds) }
   claim trail.specimen.source == old trail.specimen.source
   claim if succeeds and not result { identical(trail, old trail) }
+  claim if succeeds and result {
+    lines(trail.specimen.terrain) < lines(old trail.specimen.terrain)
+  }
+
   claim if succeeds { needs_its_lines(trail.specimen, holds) }
 
   var has_changed = false
   while try_steps(edit trail, line_cuts(trail.specimen.terrain), holds) {
-    decreases trail.specimen.terrain.width + trail.specimen.terrain.height
+    decreases lines(trail.specimen.terrain)
+    invariant lines(trail.specimen.terrain) + Int(has_changed) <= lines(old trail.specimen.terrain)
 
     has_changed = true
   }

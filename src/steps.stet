@@ -1,6 +1,8 @@
 // The steps that shrink a terrain, and the record of them that lets it be made again.
 import json { Json }
-import ./basins { adds_basin, has_only_original_basins }
+import ./basins {
+  adds_basin, has_only_original_basins, has_only_original_minima, minima_follow_basins,
+}
 import ./cut { Cut, can_cut, cut_out, is_cut }
 import ./flatten {
   can_flatten, flattened, has_no_new_basin, has_no_new_minimum, is_flattening,
@@ -136,6 +138,16 @@ fn Specimen.after_cut(self, cut: Cut) -> Specimen? {
 pub spec fn keeps_its_basins(specimen: Specimen) -> Bool {
   specimen.source.ground() is some(original)
     and has_only_original_basins(original, specimen.cuts, specimen.terrain)
+}
+
+// Nor is there then a local minimum that was lacking.
+pub proof fn trail_keeps_its_minima(trail: Trail) {
+  claim trail.specimen.source.ground() is some(original)
+    and has_only_original_minima(original, trail.specimen.cuts, trail.specimen.terrain)
+
+  if trail.specimen.source.ground() is some(original) {
+    minima_follow_basins(original, trail.specimen.cuts, trail.specimen.terrain)
+  }
 }
 
 pub fn Specimen.has_new_basin(self) -> Bool {
