@@ -2,7 +2,7 @@
 // make one, but a cut can take away an outlet, split a floor, or take away a floor's first cells.
 import ./cut { Cut, place_after }
 import ./flatten { Floor, can_flatten, is_floor, is_local_minimum, is_within, touches }
-import ./terrain { Cell, Direction, Terrain, max_side }
+import ./terrain { Cell, Direction, Terrain }
 
 part proofs/basins
 
@@ -142,7 +142,6 @@ fn can_drain(terrain: Terrain, cell: Cell) -> Bool {
     terrain.has(other) and touches(cell, other) and terrain.at(other) < terrain.at(cell)
   }
 
-  proof directions_lead_all_around(cell)
   Direction.all.any(toward => can_flatten(terrain, cell, toward))
 }
 
@@ -196,7 +195,6 @@ fn level_neighbours(terrain: Terrain, cell: Cell) -> List<Cell> {
   claim every other: Cell { result.has(other) == is_level_beside(terrain, cell, other) }
   claim every other in result { is_alike(terrain, other, cell) }
 
-  proof directions_lead_all_around(cell)
   around = Direction.all.map(toward => cell.neighbour(toward))
   around.filter(other => terrain.has(other) and terrain.at(other) == terrain.at(cell))
 }

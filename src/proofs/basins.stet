@@ -1,13 +1,6 @@
 // Lemmas for the claims about basins and cuts.
 part of basins
 
-proof fn directions_lead_all_around(cell: Cell) {
-  require 0 <= cell.x < max_side and 0 <= cell.y < max_side
-  claim every other: Cell {
-    touches(cell, other) == any toward in Direction.all { cell.neighbour(toward) == other }
-  }
-}
-
 pub proof fn minima_follow_basins(original: Terrain, cuts: [Cut], terrain: Terrain) {
   require has_only_original_basins(original, cuts, terrain)
   claim has_only_original_minima(original, cuts, terrain)
