@@ -353,6 +353,33 @@ test "replay refuses a step that breaks a rule" with scenarios {
   })
 }
 
+test "steps that were saved before there were cuts give the grid that they did" with scenarios {
+  start = `{"seed":9,"octaves":5,"window":{"x":0,"y":0,"width":6,"height":5}}`
+  steps = [
+    `{"keep-octaves":3}`,
+    `{"narrow":{"x":0,"y":0,"width":5,"height":5}}`,
+    `{"narrow":{"x":0,"y":0,"width":4,"height":5}}`,
+    `{"narrow":{"x":1,"y":0,"width":3,"height":5}}`,
+    `{"narrow":{"x":1,"y":0,"width":3,"height":4}}`,
+    `{"narrow":{"x":1,"y":1,"width":3,"height":3}}`,
+    `{"flatten":{"cell":{"x":0,"y":0},"toward":"south-east"}}`,
+    `{"flatten":{"cell":{"x":1,"y":0},"toward":"south"}}`,
+    `{"flatten":{"cell":{"x":2,"y":0},"toward":"west"}}`,
+    `{"flatten":{"cell":{"x":0,"y":1},"toward":"north"}}`,
+    `{"flatten":{"cell":{"x":2,"y":1},"toward":"north"}}`,
+    `{"flatten":{"cell":{"x":0,"y":2},"toward":"north"}}`,
+    `{"flatten":{"cell":{"x":1,"y":2},"toward":"north"}}`,
+    `{"flatten":{"cell":{"x":2,"y":2},"toward":"north"}}`,
+  ]
+  contents = `{"property":"flood-downhill","start":` + "{start},\"steps\":[{steps.join(",")}]}"
+  with_tool(() => {
+    expect replay_text(contents) == CommandResult {
+      stdout: "6265 6265 6265\n6265 6265 6265\n6265 6265 6265\n",
+      stderr: "This terrain breaks flood-downhill.\n",
+    }
+  })
+}
+
 fn slope_recipe(steps: Str, window: Str = `{"x":0,"y":0,"width":4,"height":4}`) -> Text {
   recipe(steps, window).replace(`"seed":1,"octaves":5`, `"seed":9,"octaves":1`)
 }

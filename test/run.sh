@@ -46,6 +46,13 @@ expect_text err '3 x 4 cells and 1 octave'
 expect_exit 0 "$PROGRAM" replay large/steps.json
 diff out large/grid.txt
 
+# They can be cut too.
+printf '{"failure": "timed-out", "start": {"seed": 1, "octaves": 1, "window": %s}, "steps": %s}' \
+  '{"width": 5000, "height": 5000}' '[{"cut-row": 4999}, {"cut-column": 0}]' > cut.json
+expect_exit 0 "$PROGRAM" replay cut.json
+test "$(wc -l < out)" -eq 4999
+test "$(tail -n 1 out | wc -w)" -eq 4999
+
 expect_exit 1 "$PROGRAM" find --property flood
 expect_text err 'flood held for 1,000 terrains'
 
