@@ -4,9 +4,9 @@
 - **May a cut add a basin?** The ticket for cuts only asks that the terrain still fails, and doesn't
   name rule 1. But a cut can take away an outlet, split a floor, or take away the cells that a floor
   began with, and the saved terrain would then break that rule. For now the rule wins, and `find`
-  passes over such a cut without checking it. Another nearly always does as well, but `two-sweeps`
-  with seed 8 ends at 5 x 5 cells and not 5 x 4. With a checker whose failure stops cells from being
-  flattened, more rows and columns may stay, such as those through the foot of a slope.
+  passes over such a cut without checking it. Another usually does as well, but 7 of the first 120
+  `two-sweeps` seeds end larger, such as seed 8 at 5 x 5 cells and not 5 x 4. With a checker whose
+  failure stops cells from being flattened, more may stay, such as the foot of a slope.
 
 ## Rules that must always hold
 1. Flattening never makes a basin. Each local minimum afterwards was one before, and each basin's

@@ -1,9 +1,11 @@
 # shrink-terrain
 
 Finds a small terrain that makes a drainage routine fail. It generates terrains from layered noise,
-in whole millimetres, until one breaks a property. It then drops octaves, narrows the window and
-flattens single cells, keeping each step only if the property still fails. The property is one
-that's built in, or a command that checks [your own routine](#checking-your-own-routine).
+in whole millimetres, until one breaks a property. It then drops octaves and narrows the window. After
+that it flattens single cells and cuts out whole rows and columns, by turns, until neither helps. A
+step is only kept if the property still fails, and a cut only if it also leaves no basin that
+flattening didn't start with. The property is one that's built in, or a command that checks
+[your own routine](#checking-your-own-routine).
 
 ## Running it
 
@@ -29,6 +31,9 @@ It also saves three files in `counterexample/`, or in the folder that `--out` na
 
     out/shrink-terrain find --property two-sweeps --seed 1000 --out valley
     out/shrink-terrain replay valley/steps.json | diff - valley/grid.txt
+
+In `steps.json`, a cut is `{"cut-row": 3}` or `{"cut-column": 0}`. Rows, columns and flattened cells
+count from 0, in the grid as it stands at that step.
 
 If one of the three can't be written, they all stay as they were. The summary still gives the seed,
 and the error after it names the file.
@@ -150,15 +155,18 @@ Proved for every run that finishes, with a built-in property or whatever a check
   searching or saving, and `replay` prints no grid for a file that starts from one.
 - No step raises the octave count, the width or the height.
 - Flattening lowers one cell to a neighbour's height and changes no other.
+- A cut takes out the one row or column that it names. The rest close up and keep their heights.
 - Each local minimum of the shrunk terrain was one in the terrain that flattening started from. Each
-  basin's floor, even a flat one, holds the whole floor of a basin from that terrain. The same goes
-  for each single flattening. Dropping octaves and narrowing can move basins or make them.
+  basin's floor, even a flat one, holds the whole floor of a basin from that terrain, wherever the
+  cuts have moved its cells. The same goes for each single flattening. Dropping octaves and
+  narrowing can move basins or make them, and so can a cut that you write into `steps.json`.
 - A search that succeeds has written the shrunk terrain's grid, and a text that reads back as its
   seed and steps. Replaying those gives exactly that terrain, and `replay` prints its grid.
 - The summary is printed before a save begins. The save doesn't remove the earlier steps, or move
   any new file into place, until it has written drafts of all three.
-- A step is refused if it adds octaves, leaves the window, doesn't lower its cell, or changes the
-  octaves or the window after a flattening. No other step is.
+- A step is refused if it adds octaves, leaves the window, doesn't lower its cell, cuts outside the
+  grid, leaves no cells, or changes the octaves or the window after a flattening or a cut. No other
+  step is.
 - The only program that's ever started is `sh -c`, with the command that `--check` gave on this
   command line. Without that option, none is.
 
@@ -169,7 +177,8 @@ Proved with a built-in property:
 - The property fails on the generated terrain and after every step that's kept.
 - When flattening starts, the property would hold with any fewer octaves, or with any number of rows
   or columns cut off any one side. At the end, it would hold with any one cell lowered in any
-  direction. Cutting two sides at once, or taking several steps at once, might still do better.
+  direction, and cutting out any one row or column would lose the failure, add a basin or leave no
+  cells. Cutting two sides at once, or taking several steps at once, might still do better.
 
 Proved with a checker:
 - A saved terrain failed with the same kind as the first failure, before shrinking, after every step
@@ -186,6 +195,8 @@ right.
 Only tested:
 - With a checker: the order of seeds, that shrinking ends, that the result is as small as a built-in
   property's, and that the run ends whenever the command can't be run.
+- The order in which cuts are tried, and how they take turns with flattening.
+- That a `steps.json` from before there were cuts gives the grid that it did.
 - Timeouts and what they kill, unread input, floods of output, the 2,000 bytes of standard error,
   and which lines become dots. The checker above is run as shown, and compared with `raise-pits`.
 - The drainage routines, and that they end. All four properties are compared with slow, plain
