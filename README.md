@@ -3,9 +3,9 @@
 Finds a small terrain that makes a drainage routine fail. It generates terrains from layered noise,
 in whole millimetres, until one breaks a property. It then drops octaves and narrows the window. After
 that it flattens single cells and cuts out whole rows and columns, by turns, until neither helps. A
-step is only kept if the property still fails, and a cut only if it also leaves no basin that
-flattening didn't start with. The property is one that's built in, or a command that checks
-[your own routine](#checking-your-own-routine).
+step is only kept if the property still fails, and a cut only if it also obeys
+[the basin rule](#whats-proved-and-whats-tested). The property is one that's built in, or a command
+that checks [your own routine](#checking-your-own-routine).
 
 ## Running it
 
@@ -150,18 +150,22 @@ version in src/plain.tests, add it to the examples in src/drainage.tests that br
 
 ## What's proved, and what's tested
 
+Here, "the original" is the terrain that flattening starts from, once octaves have been dropped and
+the window narrowed. A basin's floor is a cell, or a level patch of cells, with only higher ground
+beside it. It may lie on the edge.
+
 Proved for every run that finishes, with a built-in property or whatever a checker answers:
 - No terrain of more than 25,000,000 cells is ever generated. `find` fails for a larger size without
   searching or saving, and `replay` prints no grid for a file that starts from one.
 - No step raises the octave count, the width or the height.
 - Flattening lowers one cell to a neighbour's height and changes no other.
 - A cut takes out the one row or column that it names. The rest close up and keep their heights.
-- Each local minimum of the shrunk terrain was one in the terrain that flattening started from. Each
-  basin's floor, even a flat one, holds the whole floor of a basin from that terrain, wherever the
-  cuts have moved its cells. The same goes for each single flattening. Dropping octaves and
-  narrowing can move basins or make them, and so can a cut that you write into `steps.json`.
-- A search that succeeds has written the shrunk terrain's grid, and a text that reads back as its
-  seed and steps. Replaying those gives exactly that terrain, and `replay` prints its grid.
+- The basin rule: each floor in the shrunk terrain includes every cell of one of the original's
+  floors, wherever the cuts have moved them. So no basin or local minimum is new. The same goes for
+  each single flattening. Dropping octaves and narrowing can move basins or make them, and so can
+  a cut that you write into `steps.json`.
+- A search that succeeds has saved the shrunk terrain's grid, with a seed and steps that replay to
+  exactly that terrain. `replay` prints no grid but the one that its steps lead to.
 - The summary is printed before a save begins. The save doesn't remove the earlier steps, or move
   any new file into place, until it has written drafts of all three.
 - A step is refused if it adds octaves, leaves the window, doesn't lower its cell, cuts outside the
@@ -175,10 +179,14 @@ Proved with a built-in property:
   seed in order whose terrain breaks the chosen property. If it finds none, the property held for
   all of the `--tries` seeds, and nothing is written.
 - The property fails on the generated terrain and after every step that's kept.
-- When flattening starts, the property would hold with any fewer octaves, or with any number of rows
-  or columns cut off any one side. At the end, it would hold with any one cell lowered in any
-  direction, and cutting out any one row or column would lose the failure, add a basin or leave no
-  cells. Cutting two sides at once, or taking several steps at once, might still do better.
+- The original would stop failing with any fewer octaves, or with any number of rows or columns
+  taken off any one side.
+- The shrunk terrain would stop failing with any one cell lowered to a neighbour's height, or after
+  any one cut that obeys the basin rule.
+
+A smaller terrain may still fail. The basin rule can forbid a cut that only trims a floor and adds no
+basin, so you may find rows or columns that you can delete by hand. Narrowing two sides at once, or
+taking several steps at once, might also do better.
 
 Proved with a checker:
 - A saved terrain failed with the same kind as the first failure, before shrinking, after every step
@@ -193,8 +201,8 @@ take a property's answers and a seed's heights as the code gives them, and don't
 right.
 
 Only tested:
-- With a checker: the order of seeds, that shrinking ends, that the result is as small as a built-in
-  property's, and that the run ends whenever the command can't be run.
+- With a checker: which terrains are tried and in what order, that shrinking ends, that the result
+  is as small as a built-in property's, and that the run ends whenever the command can't be run.
 - The order in which cuts are tried, and how they take turns with flattening.
 - That a `steps.json` from before there were cuts gives the grid that it did.
 - Timeouts and what they kill, unread input, floods of output, the 2,000 bytes of standard error,
@@ -207,8 +215,8 @@ Only tested:
 - That the directions are the eight around a cell, and that the grid's text shows its heights.
 - The picture. The saved one is read back, and its red dots are compared with the cells where the
   plain version of the property fails.
-- Reading the options, the messages, which file gets which name, and what reaches the disk,
-  including when a save is interrupted or two run at once.
+- Reading the options and the file to replay, the messages, which file gets which name, and what
+  reaches the disk, including when a save is interrupted or two run at once.
 - That a save notices in time when there's no room, a file may not be replaced or a folder has its
   name. It then leaves the earlier files as they were, and no draft.
 
