@@ -48,3 +48,51 @@ below for the owner. The first is a departure from the ticket for cuts.
    `ln -s keep/grid.txt l/grid.txt`, then `find --out l`. That replaces `l/keep/grid.txt`, as NOTES.md
    says it will. But `l/keep/steps.json` then no longer replays to the grid beside it, against rule 5,
    and there's no warning.
+
+## 2027-01-07, at 5bd0b13
+
+A second review of the same code, which looked where the first didn't. It found one small bug.
+
+### Bug: a checker that uses a descriptor from the shell gets a false counterexample
+Since only the last check's printing is shown, a user who wants a log of them all may write this,
+with README.md's `drains.awk`:
+
+    find --check 'awk -f drains.awk 2>&3' 3>check.log
+
+- **The right answer** is the one without the log: exit code 3, and 3 x 4 cells. README.md says that
+  the command is run by `sh -c` in your folder and environment, and its one exception is the `STET_`
+  variables. I take that to cover what the shell has opened for it.
+- **The program** says "Seed 1 breaks the check (exit code 2)", saves the one cell `1376` over the
+  earlier result, and exits with 0. It shows no error, and `check.log` is empty. The checker passes
+  that grid: `sh -c 'awk -f drains.awk 2>&3' 3>check.log < counterexample/grid.txt` exits with 0.
+- In bash, `find --check "awk -f "<(cat drains.awk)` saves the same cell, though it does show awk's
+  "cannot open /dev/fd/63". `replay --check` gives a false "breaks the check" in the same way.
+
+### What was tried
+- 600 searches with checkers whose verdict is a hash of the grid, with several kinds of failure.
+  A separate model of flattening, cuts and rule 1 gave the same steps in the same order, and the same
+  grid. 112 had cuts, and 14 cut again after flattening. Every picture had just the listed dots.
+- 305 results saved by builds of four earlier commits (382d1e1, e9a4df4, 07cf1f6 and 69ebbdf). Each
+  replays to the grid that it was saved with.
+- 3,000 searches with built-in properties, from 8 x 8 to 4 x 20,000 cells, with up to 32 octaves.
+  None took over 6 s, and each result replayed. Tall terrains kept within README.md's 2.4 GB.
+- Ways to spell an option, extreme timeouts and seeds, text that isn't UTF-8, and a `steps.json` with
+  repeated or missing names, or with 33,000 steps.
+- Closed or full standard streams, an ignored SIGCHLD, and the program's file deleted during a search.
+  A real terminal, with Ctrl-C and checkers that use it. A server that was started beforehand.
+- A linked `counterexample` folder, saved files that link to each other, and a pipe in place of one.
+- Still not tried: a save that's refused at the last renames. Nor did I try a read-only file.
+
+### For the owner to decide
+The first review's four questions are still open.
+
+5. **Should cuts come before flattening when the window stays large?** The ticket puts flattening
+   first, and that takes a check for each cell on each pass. Take a checker that exits with 3 if the
+   highest cell is at least 9,950 mm above the lowest, which two cells can show. With
+   `--width 500 --height 500 --octaves 1`, it was still on 302 x 302 cells after 7 minutes and 70,000
+   checks. I stopped it, and it had shown and saved nothing, not even the seed (see question 3).
+6. **May the last check time out only because its output is read more slowly?** NOTES.md allows it,
+   but the ticket for checkers says that one may print any amount without changing its verdict.
+   `find --width 1 --height 1 --octaves 1 --check 'yes "0 0" | head -c 8000000000; exit 3'` ends with
+   "the checker's answer varies" and saves nothing, though `replay` runs that check in 5 s. It takes
+   gigabytes at the default timeout, so I'd leave it.
