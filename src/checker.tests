@@ -237,6 +237,20 @@ test "find exits with 1 if every seed passes the check" {
   })
 }
 
+test "a checker that fails even on one cell, as a mistyped one does, saves nothing" {
+  code = each(1, 2)
+  with_tool(() => {
+    answer_with([code, code, code])
+    expect search_without_saving() == CommandResult {
+      exit_code: 2,
+      stderr: "Seed 7 breaks the check (exit code {code}) with 2 x 1 cells and 1 octave.\n"
+        + "Shrunk in 1 step to 1 x 1 cells and 1 octave.\ncheck 3\n"
+        + "shrink-terrain: the check fails even on one cell, so the checker may be broken, "
+        + "and nothing was saved\n",
+    }
+  })
+}
+
 test "nothing is saved if the last check passes, or fails in another way" {
   last = each(0, 4)
   with_tool(() => {

@@ -112,6 +112,8 @@ expect_no_result() {
 }
 
 expect_no_result 2 no-such-checker --check ./no-such-checker
+expect_no_result 2 'the checker may be broken' --check 'awk -f typo.awk'
+expect_text err typo.awk
 expect_no_result 2 "the checker's answer varies" --width 4 --height 4 \
   --check 'if test -e seen; then exit 0; fi; touch seen; exit 3'
 expect_no_result 1 'The check held for 3 terrains.' --tries 3 --width 300 --height 300 \
