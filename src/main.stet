@@ -2,7 +2,7 @@
 import cli
 import io
 import unix
-import ./checker { CantRun, Checker, has_just_failed }
+import ./checker { CantRun, Checker, Failure, has_just_failed }
 import ./drainage { Property }
 import ./marks { Marks }
 import ./noise { Octaves, Source, Window }
@@ -10,7 +10,7 @@ import ./saved { Broken }
 import ./shrink
 import ./smallest
 import ./steps { Trail }
-import ./terrain { Side }
+import ./terrain { Side, Terrain }
 
 // Finds noise terrains that break a drainage property, and shrinks them.
 type Command =
@@ -79,6 +79,11 @@ spec fn requested(search: Search) -> Source {
 }
 
 spec fn chosen(search: Search) -> Property { search.property else :raise_pits }
+
+// Many programs exit with 1 or 2 when they can't do their job at all, whatever the grid.
+spec fn is_suspect(terrain: Terrain, failure: Failure) -> Bool {
+  terrain.width * terrain.height == 1 and failure is :exit_code(code) and code <= 2
+}
 
 fn Search.first_source(self) -> Source {
   Source { seed: @seed, octaves: @octaves, window: Window { width: @width, height: @height } }
@@ -156,6 +161,20 @@ fn find_by_check(search: Search, checker: Checker) -> u8 {
   claim before io.write_stdout(_) { saved.save returned _ }
   claim if succeeds and result == 0 { saved.save returned _ }
   claim if succeeds and result != 0 { saved.save never called }
+
+  // A checker that may be broken never replaces a result, and no other steady failure is withheld.
+  claim before saved.save(_, broken, trail, _) {
+    broken is :check(failure) and not is_suspect(trail.specimen.terrain, failure)
+  }
+
+  claim if succeeds and result != 0 {
+    every shrink.find_by_check returned found {
+      if found is some((trail, failure)) {
+        terrain = trail.specimen.terrain
+        result == 2 and (is_suspect(terrain, failure) or not has_just_failed(terrain, failure))
+      }
+    }
+  }
 
   // A size that's over the limit is refused, with no check and no files.
   claim if search.width * search.height > 25_000_000 {
