@@ -31,6 +31,8 @@
 11. Rules 1, 2, 4, 5 and 12 hold whatever a checker answers.
 12. A cut takes out one whole row or column, and leaves some cells. The rest close up and keep their
     heights.
+13. A search that's refused leaves the earlier result whole. That includes one whose checker may be
+    broken, since it ends on a single cell with exit code 1 or 2.
 
 ## Other rules
 - A local minimum is a cell that's strictly lower than all of its (up to eight) neighbours, even on
@@ -80,6 +82,8 @@
 - A checker that's killed by signal N and one that exits with 128 + N fail with the same kind.
 - A check's time includes reading its grid and printing, which is slower in the last check, at about
   250 MB a second. When the time is up, the checker is killed with no warning.
+- A checker "may be broken" even if the search began with a single cell. If its answer also varies,
+  only that is reported.
 - A checker that the system won't start, or that reads from the terminal, can't be run, as with 126
   and 127. That ends `replay` too, with no grid.
 - A checker's standard error is shown as the bytes that it wrote, with a newline added if they lack

@@ -40,7 +40,7 @@ and the error after it names the file.
 
 `find --help` lists the other options: `--tries`, `--width`, `--height` and `--octaves`. The exit
 code is 0 if a terrain was found or replayed, 1 if the property held for every seed that was tried,
-and 2 for a bad option or file, or a checker that can't be run or whose answer varies.
+and 2 for a bad option or file, or a checker that can't be run, may be broken or whose answer varies.
 
 A terrain may have at most 25,000,000 cells, counted as width times height, and both commands refuse
 a larger one. At 5,000 x 5,000, a search that finds a failure takes from 10 seconds to a minute, and
@@ -62,6 +62,11 @@ input is the grid, as `grid.txt` would hold it.
 The first failure of any kind is shrunk, and a step is only kept if it fails with the same kind. So
 **give the real failure an exit code of its own,** such as 3. Many languages exit with 1 or 2 on an
 error, and if your failure does too, a crash on a tiny grid can take its place.
+
+A mistyped checker usually fails on every grid. So **if the terrain ends as a single cell, and its
+kind is exit code 1 or 2, nothing is saved.** `find` says that the checker may be broken, prints no
+grid and exits with 2. That goes for a real failure too, unless it has another code. A broken checker
+that exits with any other code isn't noticed.
 
 Here is a whole checker. Save it as `drains.awk`:
 
@@ -192,6 +197,8 @@ Proved with a checker:
 - A saved terrain failed with the same kind as the first failure, before shrinking, after every step
   that was kept, and in one more check at the end. Each check is handed that terrain's grid. Reading
   the kind from how the command ended is only tested.
+- A single cell whose kind is exit code 1 or 2 is never saved, and no grid is printed for it. Once
+  shrinking has ended, only that, an answer that varies or an error keeps a result from being saved.
 
 With a built-in property, it's also proved that the search and the shrinking end, if each check of
 it does. The compiler ensures that checking a terrain can't change it.

@@ -251,13 +251,24 @@ test "a checker that fails even on one cell, as a mistyped one does, saves nothi
   })
 }
 
-test "nothing is saved if the last check passes, or fails in another way" {
-  last = each(0, 4)
+test "two cells are saved whatever the exit code, in a row or a column" {
+  (code, (width, height)) = (each(1, 2), each((2, 1), (1, 2)))
   with_tool(() => {
-    answer_with([3, 3, last])
+    // Only the seed and the last check fail. Between them are four windows, a flattening and a cut.
+    answer_with([code, 0, 0, 0, 0, 0, 0, code])
+    found = run_command("find --check mine --seed 7 --width {width} --height {height} --octaves 1")
+    expect found.exit_code == 0 and read_file("counterexample/grid.txt") == found.stdout
+    expect read_grid(found.stdout).cells().size == 2
+  })
+}
+
+test "nothing is saved if the last check passes, or fails in another way" {
+  (first, last) = each((3, 0), (3, 4), (2, 0), (2, 1))
+  with_tool(() => {
+    answer_with([first, first, last])
     expect search_without_saving() == CommandResult {
       exit_code: 2,
-      stderr: "Seed 7 breaks the check (exit code 3) with 2 x 1 cells and 1 octave.\n"
+      stderr: "Seed 7 breaks the check (exit code {first}) with 2 x 1 cells and 1 octave.\n"
         + "Shrunk in 1 step to 1 x 1 cells and 1 octave.\ncheck 3\n"
         + "shrink-terrain: the checker's answer varies, so nothing was saved\n",
     }

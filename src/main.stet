@@ -195,6 +195,13 @@ fn find_by_check(search: Search, checker: Checker) -> u8 {
     return io.report(2, "shrink-terrain: the checker's answer varies, so nothing was saved")
   }
 
+  if terrain.width == 1 and terrain.height == 1 and failure is :exit_code(1 | 2) {
+    return io.report(
+      2,
+      "shrink-terrain: the check fails even on one cell, so the checker may be broken, and nothing was saved",
+    )
+  }
+
   saved.save(search.folder(), :check(failure), trail, marks.finish())
   io.write_stdout(terrain.grid_text())
   0
