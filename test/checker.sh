@@ -137,6 +137,36 @@ Shrunk in 22 steps to 3 x 4 cells and 1 octave.
 2 cells don't drain
 END_OF_FILE
 
+# A checker can write to a log that the shell opened.
+expect_exit 0 "$PROGRAM" find --check 'awk -f drains.awk 2>&3' 3> check.log
+expect_text err '(exit code 3)'
+diff out built-in/grid.txt
+test "$(tail -n 1 check.log)" = "2 cells don't drain"
+
+# Runs a command with no more descriptors, or with some to read and write that have gaps between.
+with_none() { "$@"; }
+with_some() { "$@" 4< old.json 5> five 9>> nine; }
+
+# Every check has just the descriptors above 2 that it would have if the shell had run it.
+cat > descriptors.sh <<'END_OF_FILE'
+for path in /dev/fd/*; do
+  if test -e "$path" && test "${path##*/}" -gt 2; then printf '%s ' "$path" "$(readlink "$path")"; fi
+done
+echo
+END_OF_FILE
+list_descriptors='sh descriptors.sh >> listed; exit 3'
+for with_descriptors in with_none with_some; do
+  rm -f listed
+  $with_descriptors expect_exit 3 sh -c "$list_descriptors"
+  $with_descriptors expect_exit 0 "$PROGRAM" replay old.json --check "$list_descriptors"
+  $with_descriptors expect_exit 0 "$PROGRAM" find --width 4 --height 4 --check "$list_descriptors"
+  test "$(wc -l < listed)" -gt 4
+  head -n 1 listed > expected
+  uniq listed | diff expected -
+done
+
+expect_text listed '/dev/fd/9 '
+
 # The most cells that are allowed reach a checker too.
 expect_exit 0 "$PROGRAM" find --width 5000 --height 5000 --octaves 1 --timeout 100000 \
   --check 'rows=$(wc -l); echo $rows >> rows; test $rows -lt 3 || exit 3'
