@@ -79,6 +79,8 @@
 - The picture's tints and slopes are stretched to fit each terrain, so two can't be compared.
 - Whatever a check leaves running is killed when it exits, so a server that the checker needs has to
   be started before the search.
+- A check gets none of the descriptors that the program opened itself. All checks share the ones that
+  it was started with, so what one reads from a pipe, such as bash's `<(...)`, is gone for the next.
 - A checker that's killed by signal N and one that exits with 128 + N fail with the same kind.
 - A check's time includes reading its grid and printing, which is slower in the last check, at about
   250 MB a second. When the time is up, the checker is killed with no warning.

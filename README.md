@@ -50,7 +50,9 @@ up to 1.8 GB of memory. A tall, thin terrain of as many cells takes up to 2.4 GB
 
 In place of `--property`, give `--check COMMAND`. It's run by `sh -c` for each terrain, one at a
 time, in your folder and environment, apart from variables that begin with `STET_`. Its standard
-input is the grid, as `grid.txt` would hold it.
+input is the grid, as `grid.txt` would hold it. It also gets the descriptors above 2 that the program
+was started with, at the same numbers, so `--check 'awk -f drains.awk 2>&3' 3>check.log` keeps a log
+of every check.
 
 | The checker | What that means |
 |-|-|
@@ -213,7 +215,8 @@ Only tested:
 - The order in which cuts are tried, and how they take turns with flattening.
 - That a `steps.json` from before there were cuts gives the grid that it did.
 - Timeouts and what they kill, unread input, floods of output, the 2,000 bytes of standard error,
-  and which lines become dots. The checker above is run as shown, and compared with `raise-pits`.
+  which lines become dots, and which descriptors a check gets. The checker above is run as shown,
+  and compared with `raise-pits`.
 - The drainage routines, and that they end. All four properties are compared with slow, plain
   versions that share no code with them, on small terrains, mazes and noise.
 - That the first three properties have failures to find, and how small the results get.

@@ -57,7 +57,7 @@ pub fn Checker.check(self, terrain: Terrain, on_output: fn([u8]) = ignore_output
   }
 
   // In a tree, even a process that has left the checker's group ends with it.
-  options = exec.Start { group: :tree(0s) }
+  options = exec.Start { group: :tree(0s), passes_inherited_fds: true }
   stop = exec.StopOptions { signal: :kill, grace: 0s, error_bytes: max_error_bytes }
   command = exec.any_program("sh", ["-c", "--", @command])
   ended = exec.run_streaming(
