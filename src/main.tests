@@ -50,6 +50,34 @@ test "find cuts out the rows and columns that the failure doesn't need" with sce
   })
 }
 
+test "find keeps a cut that only trims a basin" with scenarios {
+  (options, shrunk, grid) = each(
+    (
+      "--seed 164",
+      "24 steps to 4 x 3 cells and 1 octave",
+      "90 90 90 90\n90 81 81 90\n90 90 90 90\n",
+    ),
+    (
+      "--property two-sweeps --seed 1697",
+      "1,146 steps to 5 x 4 cells and 1 octave",
+      "79 79 79 79 75\n79 75 75 75 75\n79 75 79 75 75\n79 79 79 75 75\n",
+    ),
+    (
+      "--property two-sweeps --seed 174 --width 24 --height 24",
+      "75 steps to 6 x 5 cells and 3 octaves",
+      "6344 6344 6344 6344 6344 6226\n6344 6226 6226 6226 6226 6226\n"
+        + "6344 6344 6226 6344 6226 6226\n6226 6344 6344 6344 6226 6226\n"
+        + "6226 6226 6226 6226 6226 6226\n",
+    ),
+  )
+  with_tool(() => {
+    found = run_command("find {options}")
+    expect found.exit_code == 0 and found.stdout == grid
+    expect found.stderr.ends_with("\nShrunk in {shrunk}.\n")
+    expect run_command("replay counterexample/steps.json").stdout == grid
+  })
+}
+
 test "the options choose the property and the terrains" with scenarios {
   with_tool(() => {
     found =

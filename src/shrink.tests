@@ -240,6 +240,17 @@ test "a cut that would add a basin is passed over, though the failure would stay
   })
 }
 
+fn has_deep_lake(terrain: Terrain) -> Bool {
+  water = plain.filled(plain.grid_of(terrain))
+  terrain.cells().any(cell => water[cell.y][cell.x] - terrain.at(cell) > 2000)
+}
+
+test "a deep lake is cut down to one cell and its rim" {
+  set_time_limit(120s)
+  lake = counterexample(source(26, 5, 64, 64), terrain => not has_deep_lake(terrain)).specimen
+  expect lake.terrain.width == 3 and lake.terrain.height == 3
+}
+
 // At 26 x 38 cells, this valley stops failing without its last 1, 2, 4, 9 or 19 rows, but fails
 // again without its last 15.
 test "a failure that most cuts hide is still narrowed" {
