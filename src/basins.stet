@@ -6,6 +6,24 @@ import ./terrain { Cell, Direction, Terrain }
 
 part proofs/basins
 
+// The cut leaves some of `earlier`, and all that it leaves is part of `floor`.
+pub spec fn is_left_within(earlier: Floor, cut: Cut, floor: Floor) -> Bool {
+  (any cell in earlier.cells { place_after(cut, cell) is not none })
+    and every cell in earlier.cells {
+      if place_after(cut, cell) is some(place) { floor.cells.has(place) }
+    }
+}
+
+// Each basin after the cut holds what's left of a floor from just before it. So a floor may have
+// been trimmed, but none is new, and none has been split in two.
+pub spec fn only_trims_basins(before: Terrain, cut: Cut, after: Terrain) -> Bool {
+  every floor: Floor {
+    if is_floor(after, floor) {
+      any earlier: Floor { is_floor(before, earlier) and is_left_within(earlier, cut, floor) }
+    }
+  }
+}
+
 // Where a cell is after all of these cuts, or none if one of them took it.
 pub spec fn place_after_all(cuts: [Cut], cell: Cell) -> Cell? {
   last = cuts.last() else return cell

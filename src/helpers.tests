@@ -60,6 +60,17 @@ pub fn has_original_floors(original: Terrain, cuts: [Cut], terrain: Terrain) -> 
   })
 }
 
+// Says whether each floor after the cut holds all that's left, and at least one cell, of a floor
+// from before it.
+pub fn has_earlier_floors(before: Terrain, cut: Cut, after: Terrain) -> Bool {
+  left = Set.of(after.cells().map(cell => before_cuts(before, [cut], cell)))
+  remains = plain_floors(before).map(floor => floor.intersection(left))
+  plain_floors(after).all(floor => {
+    cells = Set.of(floor.map(cell => before_cuts(before, [cut], cell)))
+    remains.any(earlier => not earlier.is_empty() and cells.has_all(earlier))
+  })
+}
+
 // Reads a grid's text back.
 pub fn read_grid(text: Str) -> Terrain {
   rows =

@@ -1,6 +1,6 @@
 import random
 import ./drainage { Property }
-import ./helpers { before_cuts, has_original_floors, sketch }
+import ./helpers { before_cuts, has_earlier_floors, has_original_floors, sketch }
 import ./plain
 import ./steps { Specimen, replay }
 
@@ -125,7 +125,8 @@ fn possible_cuts(terrain: Terrain) -> List<Step> {
 fn first_good_cut(specimen: Specimen, holds: readonly fn(Terrain) -> Bool) -> Step? {
   possible_cuts(specimen.terrain).first_where(step => {
     next = specimen.after(step) else panic("a possible cut was refused")
-    not holds(next.terrain) and has_no_added_floor(next)
+    cut = step.cut() else panic("not a cut")
+    not holds(next.terrain) and has_earlier_floors(specimen.terrain, cut, next.terrain)
   })
 }
 

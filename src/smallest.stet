@@ -1,7 +1,8 @@
 // What it means for a counterexample to be as small as the shrinker can make it. Only claims use
 // this.
+import ./basins { only_trims_basins }
 import ./noise { Source, Window }
-import ./steps { Flattening, Specimen, Step, is_allowed, keeps_its_basins }
+import ./steps { Flattening, Specimen, Step, is_allowed }
 import ./terrain { Cell, Direction, Terrain }
 
 // The property holds on this source's terrain, before any flattening.
@@ -40,7 +41,7 @@ pub spec fn is_lost_by(
 ) -> Bool {
   if is_allowed(step, specimen) {
     specimen.after(step) is some(next)
-      and (holds(next.terrain) or (step.cut() is not none and not keeps_its_basins(next)))
+      and (holds(next.terrain) or (step.cut() is some(cut) and not only_trims_basins(specimen.terrain, cut, next.terrain)))
   }
 }
 
