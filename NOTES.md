@@ -1,18 +1,13 @@
 # Notes
 
 ## Open questions
-- **May a cut add a basin?** The ticket for cuts only asks that the terrain still fails, and doesn't
-  name rule 1. But a cut can take away an outlet, split a floor, or take away the cells that a floor
-  began with, and the saved terrain would then break that rule. For now the rule wins, and `find`
-  passes over such a cut without checking it. Another usually does as well, but 7 of the first 120
-  `two-sweeps` seeds end larger, such as seed 8 at 5 x 5 cells and not 5 x 4. With a checker whose
-  failure stops cells from being flattened, more may stay, such as the foot of a slope.
+None.
 
 ## Rules that must always hold
-1. Flattening never makes a basin. Each local minimum afterwards was one before, and each basin's
-   floor afterwards holds the whole floor of an earlier one. That goes for each step, and for the
-   saved terrain against the one that flattening started from. Cells are followed as cuts move
-   them, and no cut is kept that would break this for the saved terrain.
+1. No flattening or cut adds a basin: each one in the saved terrain goes back, step by step, to a
+   different one of the original's. After a flattening, each local minimum was one before, and each
+   basin's floor holds the whole floor of an earlier one. After a cut, each floor holds all that's
+   left, and at least one cell, of a floor from just before.
 2. Flattening sets one cell to a neighbour's height, and leaves the others alone.
 3. The terrain still breaks the property after every step that's kept, cuts included. With a
    checker, a saved terrain failed with the same kind as the first failure, after every kept step
@@ -37,13 +32,17 @@
 ## Other rules
 - A local minimum is a cell that's strictly lower than all of its (up to eight) neighbours, even on
   the edge. Rule 1 covers flat floors too. A floor that's already there may grow wider.
+- A cut may trim a floor, even to one cell, which is then a local minimum, or take the cells that it
+  began with. It may also join two floors, or take one away. `find` passes over a cut that rule 1
+  forbids without checking it, even if it would leave no more basins than before.
 - Cells are only lowered, since raising one can dam the cell that drained through it.
 - "The original", whose basins may not be added to, is the terrain that flattening first starts from,
   even if no cell gets flattened.
 - The window doesn't narrow again after a flattening or a cut.
 - When flattening can do no more, cuts are tried: rows from north to south, and then columns from
   west to east, starting again after each one that's kept. Then flattening and cutting take turns
-  until neither helps. Each cut is one step.
+  until neither helps. Each cut is one step. Flattening comes first even if the window has stayed
+  large, though that takes a check for each cell on each pass.
 - Any failure of a built-in property counts while shrinking, so 3 x 3 level cells is a right answer
   for `flood-downhill`.
 - A panic in a routine that's built in ends the run with exit code 101, and isn't a counterexample.
@@ -83,7 +82,8 @@
   it was started with, so what one reads from a pipe, such as bash's `<(...)`, is gone for the next.
 - A checker that's killed by signal N and one that exits with 128 + N fail with the same kind.
 - A check's time includes reading its grid and printing, which is slower in the last check, at about
-  250 MB a second. When the time is up, the checker is killed with no warning.
+  250 MB a second, so one that prints gigabytes may time out only then. When the time is up, the
+  checker is killed with no warning.
 - A checker "may be broken" even if the search began with a single cell. If its answer also varies,
   only that is reported.
 - A checker that the system won't start, or that reads from the terminal, can't be run, as with 126

@@ -167,10 +167,12 @@ Proved for every run that finishes, with a built-in property or whatever a check
 - No step raises the octave count, the width or the height.
 - Flattening lowers one cell to a neighbour's height and changes no other.
 - A cut takes out the one row or column that it names. The rest close up and keep their heights.
-- The basin rule: each floor in the shrunk terrain includes every cell of one of the original's
-  floors, wherever the cuts have moved them. So no basin or local minimum is new. The same goes for
-  each single flattening. Dropping octaves and narrowing can move basins or make them, and so can
-  a cut that you write into `steps.json`.
+- After a flattening, each floor includes every cell of a floor from before it, and no local minimum
+  is new.
+- The basin rule: after each cut that's kept, each floor holds all that's left, and at least one
+  cell, of a floor from just before. So a cut may trim a floor, even to one cell, but may not make
+  one or split one. Dropping octaves and narrowing can move basins or make them, and so can a cut
+  that you write into `steps.json`.
 - A search that succeeds has saved the shrunk terrain's grid, with a seed and steps that replay to
   exactly that terrain. `replay` prints no grid but the one that its steps lead to.
 - The summary is printed before a save begins. The save doesn't remove the earlier steps, or move
@@ -191,9 +193,8 @@ Proved with a built-in property:
 - The shrunk terrain would stop failing with any one cell lowered to a neighbour's height, or after
   any one cut that obeys the basin rule.
 
-A smaller terrain may still fail. The basin rule can forbid a cut that only trims a floor and adds no
-basin, so you may find rows or columns that you can delete by hand. Narrowing two sides at once, or
-taking several steps at once, might also do better.
+A smaller terrain may still fail. A cut that adds a basin, narrowing two sides at once, or taking
+several steps at once might do better.
 
 Proved with a checker:
 - A saved terrain failed with the same kind as the first failure, before shrinking, after every step

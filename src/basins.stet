@@ -1,10 +1,8 @@
-// Says whether a terrain that's been cut has a basin that it didn't start with. Flattening can't
-// make one, but a cut can take away an outlet, split a floor, or take away a floor's first cells.
+// Says whether a cut adds a basin. Flattening can't, but a cut can take away an outlet, or split a
+// floor.
 import ./cut { Cut, place_after }
-import ./flatten { Floor, can_flatten, is_floor, is_local_minimum, is_within, touches }
+import ./flatten { Floor, can_flatten, is_floor, is_within, touches }
 import ./terrain { Cell, Direction, Terrain }
-
-part proofs/basins
 
 // The cut leaves some of `earlier`, and all that it leaves is part of `floor`.
 pub spec fn is_left_within(earlier: Floor, cut: Cut, floor: Floor) -> Bool {
@@ -19,52 +17,19 @@ pub spec fn is_left_within(earlier: Floor, cut: Cut, floor: Floor) -> Bool {
 pub spec fn only_trims_basins(before: Terrain, cut: Cut, after: Terrain) -> Bool {
   every floor: Floor {
     if is_floor(after, floor) {
-      any earlier: Floor { is_floor(before, earlier) and is_left_within(earlier, cut, floor) }
-    }
-  }
-}
-
-// Where a cell is after all of these cuts, or none if one of them took it.
-pub spec fn place_after_all(cuts: [Cut], cell: Cell) -> Cell? {
-  last = cuts.last() else return cell
-  place_after(last, try place_after_all(cuts[..cuts.size - 1], cell))
-}
-
-// All of `earlier` is left after the cuts, and is now part of `floor`.
-pub spec fn ends_up_within(earlier: Floor, cuts: [Cut], floor: Floor) -> Bool {
-  every cell in earlier.cells {
-    place_after_all(cuts, cell) is some(place) and floor.cells.has(place)
-  }
-}
-
-// Each basin in `terrain` holds the whole floor of one in `original`, wherever the cuts moved it.
-pub spec fn has_only_original_basins(original: Terrain, cuts: [Cut], terrain: Terrain) -> Bool {
-  every floor: Floor {
-    if is_floor(terrain, floor) {
       any earlier: Floor {
-        is_floor(original, earlier) and ends_up_within(earlier, cuts, floor)
+        is_floor(before, earlier) and is_left_within(earlier, cut, floor)
       }
     }
   }
 }
 
-// Each local minimum in `terrain` is one of the original's, wherever the cuts moved it.
-pub spec fn has_only_original_minima(original: Terrain, cuts: [Cut], terrain: Terrain) -> Bool {
-  every cell: Cell {
-    if is_local_minimum(terrain, cell) {
-      any earlier: Cell {
-        is_local_minimum(original, earlier) and place_after_all(cuts, earlier) == cell
-      }
-    }
-  }
-}
+pub fn adds_basin(before: Terrain, cut: Cut, after: Terrain) -> Bool {
+  claim result == not only_trims_basins(before, cut, after)
 
-pub fn adds_basin(original: Terrain, cuts: [Cut], terrain: Terrain) -> Bool {
-  claim result == not has_only_original_basins(original, cuts, terrain)
-
-  originals = floors(original)
-  for flat in floors(terrain) {
-    if not originals.any(earlier => flat.holds(earlier, cuts)) { return true }
+  earlier_floors = floors(before)
+  for flat in floors(after) {
+    if not flat.holds_rest_of_any(earlier_floors, cut) { return true }
   }
 
   false
@@ -75,28 +40,35 @@ data Flat { cells: List<Cell>, level: Int }
 
 spec fn Flat.as_floor(self) -> Floor { Floor { cells: @cells, level: @level } }
 
-fn Flat.holds(self, earlier: Flat, cuts: [Cut]) -> Bool {
-  claim result == ends_up_within(earlier.as_floor(), cuts, @as_floor())
+fn Flat.holds_rest_of_any(self, earlier_floors: [Flat], cut: Cut) -> Bool {
+  claim result
+    == any earlier in earlier_floors { is_left_within(earlier.as_floor(), cut, @as_floor()) }
 
-  earlier.cells.all(cell => follow(cell, cuts) is some(place) and @cells.has(place))
+  // Flattening leaves floors that cover most of the grid, so searching a list would be slow.
+  cells = Set.of(@cells)
+  earlier_floors.any(earlier => {
+    earlier.cells.all(cell => follow(cell, cut) is not some(place) or cells.has(place))
+      and earlier.cells.any(cell => follow(cell, cut) is not none)
+  })
 }
 
-fn follow(cell: Cell, cuts: [Cut]) -> Cell? {
-  claim result == place_after_all(cuts, cell)
+fn follow(cell: Cell, cut: Cut) -> Cell? {
+  claim result == place_after(cut, cell)
 
   var place = cell
-  for done, cut in cuts {
-    invariant place_after_all(cuts[..done], cell) == place
-
-    match cut {
-      :row(y) if place.y == y => return none
-      :column(x) if place.x == x => return none
-      :row(y) => if place.y > y { place.y -= 1 }
-      :column(x) => if place.x > x { place.x -= 1 }
-    }
+  match cut {
+    :row(y) if cell.y == y => return none
+    :column(x) if cell.x == x => return none
+    :row(y) => if cell.y > y { place.y -= 1 }
+    :column(x) => if cell.x > x { place.x -= 1 }
   }
 
   place
+}
+
+// One of these flats is the part of `floor` that `cell` is on.
+spec fn has_piece(flats: [Flat], floor: Floor, cell: Cell) -> Bool {
+  any flat in flats { flat.cells.has(cell) and is_within(flat.as_floor(), floor) }
 }
 
 // Lists the flats that have no lower ground beside them.
@@ -104,7 +76,7 @@ fn floors(terrain: Terrain) -> List<Flat> {
   claim every flat in result { is_floor(terrain, flat.as_floor()) }
   claim every floor: Floor {
     if is_floor(terrain, floor) {
-      any flat in result { is_within(flat.as_floor(), floor) }
+      every cell in floor.cells { has_piece(result, floor, cell) }
     }
   }
 
@@ -114,8 +86,10 @@ fn floors(terrain: Terrain) -> List<Flat> {
     invariant every done in cells[..index] { seen.has(done) }
     invariant every flat in found { is_floor(terrain, flat.as_floor()) }
     invariant every floor: Floor {
-      if is_floor(terrain, floor) and seen.has(floor.cells[0]) {
-        any flat in found { is_within(flat.as_floor(), floor) }
+      if is_floor(terrain, floor) {
+        every cell in floor.cells {
+          if seen.has(cell) { has_piece(found, floor, cell) }
+        }
       }
     }
 

@@ -37,36 +37,27 @@ pub fn plain_floors(terrain: Terrain) -> List<Set<Cell>> {
   found
 }
 
-// Says where a cell was in `original`, before these cuts.
-pub fn before_cuts(original: Terrain, cuts: [Cut], cell: Cell) -> Cell {
-  var rows = List.filled_by(original.height, y => y)
-  var columns = List.filled_by(original.width, x => x)
-  for cut in cuts {
-    match cut {
-      :row(y) => rows.remove(y)
-      :column(x) => columns.remove(x)
-    }
-  }
-
-  Cell { x: columns[cell.x], y: rows[cell.y] }
+// Says whether each floor afterwards holds the whole of one from before.
+pub fn has_whole_floors(before: Terrain, after: Terrain) -> Bool {
+  earlier_floors = plain_floors(before)
+  plain_floors(after).all(floor => earlier_floors.any(earlier => floor.has_all(earlier)))
 }
 
-// Says whether each of the terrain's floors holds the whole of one of the original's.
-pub fn has_original_floors(original: Terrain, cuts: [Cut], terrain: Terrain) -> Bool {
-  before = plain_floors(original)
-  plain_floors(terrain).all(floor => {
-    cells = Set.of(floor.map(cell => before_cuts(original, cuts, cell)))
-    before.any(earlier => cells.has_all(earlier))
-  })
+// Says where a cell was before the cut.
+fn before_cut(cut: Cut, cell: Cell) -> Cell {
+  match cut {
+    :row(y) => Cell { ..cell, y: cell.y + Int(cell.y >= y) }
+    :column(x) => Cell { ..cell, x: cell.x + Int(cell.x >= x) }
+  }
 }
 
 // Says whether each floor after the cut holds all that's left, and at least one cell, of a floor
 // from before it.
 pub fn has_earlier_floors(before: Terrain, cut: Cut, after: Terrain) -> Bool {
-  left = Set.of(after.cells().map(cell => before_cuts(before, [cut], cell)))
+  left = Set.of(after.cells().map(cell => before_cut(cut, cell)))
   remains = plain_floors(before).map(floor => floor.intersection(left))
   plain_floors(after).all(floor => {
-    cells = Set.of(floor.map(cell => before_cuts(before, [cut], cell)))
+    cells = Set.of(floor.map(cell => before_cut(cut, cell)))
     remains.any(earlier => not earlier.is_empty() and cells.has_all(earlier))
   })
 }

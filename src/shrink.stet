@@ -1,5 +1,6 @@
 // Searches for a terrain that breaks a property or fails a checker, and shrinks it. A claim that
 // calls `holds` only covers callbacks that reach nothing outside, so it says nothing of a checker.
+import ./basins { adds_basin }
 import ./checker { Checker, Failure, has_just_failed }
 import ./flatten { can_flatten }
 import ./noise { Source, Window }
@@ -174,7 +175,10 @@ fn try_steps<E>(edit trail: Trail, steps: [Step], holds: fn(Terrain) -> Bool fai
 
   for step in steps {
     next = trail.specimen.after(step) else continue
-    if step.cut() is not none and next.has_new_basin() { continue }
+    if step.cut() is some(cut) and adds_basin(trail.specimen.terrain, cut, next.terrain) {
+      continue
+    }
+
     if not holds(next.terrain) {
       trail.record(step, next)
       return true

@@ -1,6 +1,6 @@
 import random
 import ./drainage { Property }
-import ./helpers { before_cuts, has_earlier_floors, has_original_floors, sketch }
+import ./helpers { has_earlier_floors, has_whole_floors, plain_floors, sketch }
 import ./plain
 import ./steps { Specimen, replay }
 
@@ -103,8 +103,35 @@ fn breaks(property: Property, terrain: Terrain) -> Bool {
   not plain.faulty_cells(property, plain.grid_of(terrain)).is_empty()
 }
 
-fn has_no_added_floor(specimen: Specimen) -> Bool {
-  has_original_floors(specimen.source.generate(), specimen.cuts, specimen.terrain)
+// The cells that are lower than all of their neighbours.
+fn pits(terrain: Terrain) -> List<Cell> {
+  terrain.cells().filter(cell => {
+    around = Direction.all.map(way => cell.neighbour(way)).filter(other => terrain.has(other))
+    around.all(other => terrain.at(other) > terrain.at(cell))
+  })
+}
+
+fn expect_only_flattened(before: Terrain, after: Terrain) {
+  expect has_whole_floors(before, after) and Set.of(pits(before)).has_all(Set.of(pits(after)))
+}
+
+// The plain search for floors is slow, so the flattenings between two cuts are judged together.
+fn expect_no_added_basin(trail: Trail) {
+  original = trail.specimen.source.generate()
+  var specimen = Specimen(trail.start), last_cut = original
+  for step in trail.steps {
+    next = specimen.after(step) else panic("a forbidden step was kept")
+    if step.cut() is some(cut) {
+      expect_only_flattened(last_cut, specimen.terrain)
+      expect has_earlier_floors(specimen.terrain, cut, next.terrain)
+      last_cut = next.terrain
+    }
+
+    specimen = next
+  }
+
+  expect_only_flattened(last_cut, specimen.terrain)
+  expect plain_floors(specimen.terrain).size <= plain_floors(original).size
 }
 
 // Lists the cuts that leave some cells, in the order that they're to be tried.
@@ -164,7 +191,8 @@ fn expect_sound_steps(property: Property, trail: Trail) {
     before = after
   }
 
-  expect breaks(property, trail.specimen.terrain) and has_no_added_floor(trail.specimen)
+  expect breaks(property, trail.specimen.terrain)
+  expect_no_added_basin(trail)
   expect replay(trail.start, trail.steps) == trail.specimen
 }
 
@@ -230,12 +258,11 @@ test "flattening and cutting take turns, with rows before columns" (seed: u64) {
   expect_turns(trail, terrain => terrain != whole and passes_by_chance(terrain))
 }
 
-// Without the rule about basins, this would end at 5 x 4 cells.
 test "a cut that would add a basin is passed over, though the failure would stay" {
-  trail = counterexample(source(8, 5, 64, 64), terrain => Property.two_sweeps.holds(terrain))
+  trail = counterexample(source(174, 5, 24, 24), terrain => Property.two_sweeps.holds(terrain))
   specimen = trail.specimen
-  expect specimen.terrain.width == 5 and specimen.terrain.height == 5
-  expect has_no_added_floor(specimen)
+  expect specimen.terrain.width == 6 and specimen.terrain.height == 5
+  expect_no_added_basin(trail)
   expect possible_cuts(specimen.terrain).any(step => {
     specimen.after(step) is some(next) and breaks(:two_sweeps, next.terrain)
   })
@@ -260,15 +287,7 @@ test "a failure that most cuts hide is still narrowed" {
   expect window.width * window.height <= 26 * 23
 }
 
-// The cells that are lower than all of their neighbours.
-fn pits(terrain: Terrain) -> List<Cell> {
-  terrain.cells().filter(cell => {
-    around = Direction.all.map(way => cell.neighbour(way)).filter(other => terrain.has(other))
-    around.all(other => terrain.at(other) > terrain.at(cell))
-  })
-}
-
-test "whatever a checker answers, shrinking ends, makes no pit and replays" (
+test "whatever a checker answers, shrinking ends, adds no basin and replays" (
   seed: u64,
   width: Small,
   height: Small,
@@ -284,11 +303,5 @@ test "whatever a checker answers, shrinking ends, makes no pit and replays" (
   expect replay(trail.start, trail.steps) == trail.specimen
   expect List.filled_by(trail.steps.size + 1, n => replay(trail.start, trail.steps[..n]).terrain)
     == failed
-  original = trail.specimen.source.generate()
-  first_pits = pits(original)
-  expect pits(trail.specimen.terrain).all(pit => {
-    first_pits.has(before_cuts(original, trail.specimen.cuts, pit))
-  })
-
-  expect has_no_added_floor(trail.specimen)
+  expect_no_added_basin(trail)
 }

@@ -41,7 +41,8 @@ pub spec fn is_lost_by(
 ) -> Bool {
   if is_allowed(step, specimen) {
     specimen.after(step) is some(next)
-      and (holds(next.terrain) or (step.cut() is some(cut) and not only_trims_basins(specimen.terrain, cut, next.terrain)))
+      and (holds(next.terrain)
+        or (step.cut() is some(cut) and not only_trims_basins(specimen.terrain, cut, next.terrain)))
   }
 }
 

@@ -1,8 +1,6 @@
 // The steps that shrink a terrain, and the record of them that lets it be made again.
 import json { Json }
-import ./basins {
-  adds_basin, has_only_original_basins, has_only_original_minima, minima_follow_basins,
-}
+import ./basins { only_trims_basins }
 import ./cut { Cut, can_cut, cut_out, is_cut }
 import ./flatten {
   can_flatten, flattened, has_no_new_basin, has_no_new_minimum, is_flattening,
@@ -36,17 +34,9 @@ pub type Specimen {
   pub readonly source: Source,
   pub readonly terrain: Terrain,
   pub readonly is_edited: Bool,  // whether it's been flattened or cut
-  pub readonly cuts: List<Cut>,
 }
-  claim @terrain.width == @source.window.width - @cuts.count(cut => cut is :column(_))
-  claim @terrain.height == @source.window.height - @cuts.count(cut => cut is :row(_))
-  // Flattening starts from the source's own terrain. However many cells have been flattened since,
-  // only a cut can have made a local minimum or a basin that it lacked.
-  claim @is_edited or (@source.ground() == @terrain and @cuts.is_empty())
-  claim @source.ground() is some(original)
-    and if @cuts.is_empty() {
-      has_no_new_minimum(original, @terrain) and has_no_new_basin(original, @terrain)
-    }
+  // Flattening starts from the source's own terrain.
+  claim @source.ground() is some(original) and (@is_edited or @terrain == original)
 
 pub Specimen is Equal
 
@@ -54,7 +44,7 @@ pub fn Specimen.new(source: Source) -> Specimen {
   proved require source.fits()
   claim result.source == source and not result.is_edited
 
-  Specimen { source, terrain: source.generate(), is_edited: false, cuts: [] }
+  Specimen { source, terrain: source.generate(), is_edited: false }
 }
 
 pub spec fn is_no_larger(after: Specimen, before: Specimen) -> Bool {
@@ -98,7 +88,6 @@ pub fn Specimen.after(self, step: Step) -> Specimen? {
   // A step changes only what it names.
   claim if result is some(next) {
     next.is_edited == (step is :flatten(_) | :cut_row(_) | :cut_column(_))
-      and next.cuts == (if step.cut() is some(cut) { @cuts + [cut] } else { @cuts })
       and next.source == match step {
         :keep_octaves(octaves) => Source { ..@source, octaves }
         :narrow(window) => Source { ..@source, window }
@@ -120,7 +109,7 @@ pub fn Specimen.after(self, step: Step) -> Specimen? {
     :flatten(Flattening { cell, toward }) => {
       if not can_flatten(@terrain, cell, toward) { return none }
       terrain = flattened(@terrain, cell, toward)
-      Specimen { source: @source, terrain, is_edited: true, cuts: copy @cuts }
+      Specimen { source: @source, terrain, is_edited: true }
     }
     :cut_row(y) => @after_cut(:row(y))
     :cut_column(x) => @after_cut(:column(x))
@@ -129,31 +118,7 @@ pub fn Specimen.after(self, step: Step) -> Specimen? {
 
 fn Specimen.after_cut(self, cut: Cut) -> Specimen? {
   if not can_cut(@terrain, cut) { return none }
-  var cuts = copy @cuts
-  cuts.push(cut)
-  Specimen { source: @source, terrain: cut_out(@terrain, cut), is_edited: true, cuts }
-}
-
-// There's no basin that was lacking when flattening started.
-pub spec fn keeps_its_basins(specimen: Specimen) -> Bool {
-  specimen.source.ground() is some(original)
-    and has_only_original_basins(original, specimen.cuts, specimen.terrain)
-}
-
-// Nor is there then a local minimum that was lacking.
-pub proof fn trail_keeps_its_minima(trail: Trail) {
-  claim trail.specimen.source.ground() is some(original)
-    and has_only_original_minima(original, trail.specimen.cuts, trail.specimen.terrain)
-
-  if trail.specimen.source.ground() is some(original) {
-    minima_follow_basins(original, trail.specimen.cuts, trail.specimen.terrain)
-  }
-}
-
-pub fn Specimen.has_new_basin(self) -> Bool {
-  claim result == not keeps_its_basins(self)
-
-  adds_basin(@source.generate(), @cuts, @terrain)
+  Specimen { source: @source, terrain: cut_out(@terrain, cut), is_edited: true }
 }
 
 // What these steps make of the terrain that `start` generates, or none if one isn't allowed.
@@ -190,6 +155,18 @@ pub fn generated(start: Source) -> Specimen? {
   if start.fits() { Specimen(start) } else { none }
 }
 
+// None of the cuts among these steps adds a basin to the terrain just before it.
+pub spec fn cuts_only_trim(start: Source, steps: [Step]) -> Bool {
+  last = steps.last() else return true
+  earlier = steps[..steps.size - 1]
+  cuts_only_trim(start, earlier)
+    and if last.cut() is some(cut) {
+      outcome(start, earlier) is some(before)
+        and before.after(last) is some(next)
+        and only_trims_basins(before.terrain, cut, next.terrain)
+    }
+}
+
 // A specimen, with the steps that led to it.
 pub type Trail {
   pub readonly start: Source,
@@ -197,7 +174,7 @@ pub type Trail {
   pub readonly specimen: Specimen,
 }
   claim outcome(@start, @steps) == @specimen
-  claim keeps_its_basins(@specimen)
+  claim cuts_only_trim(@start, @steps)
 
 pub fn Trail.new(start: Source) -> Trail {
   proved require start.fits()
@@ -209,7 +186,10 @@ pub fn Trail.new(start: Source) -> Trail {
 // `next` is passed in because the caller has already made it, to try the step out.
 pub fn Trail.record(edit self, step: Step, take next: Specimen) {
   proved require @specimen.after(step) == next
-  proved require step.cut() is none or keeps_its_basins(next)
+  proved require if step.cut() is some(cut) {
+    only_trims_basins(@specimen.terrain, cut, next.terrain)
+  }
+
   claim @start == old @start and @steps == old @steps + [step] and @specimen == old next
 
   @steps.push(step)
