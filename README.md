@@ -171,8 +171,10 @@ Proved for every run that finishes, with a built-in property or whatever a check
   is new.
 - The basin rule: after each cut that's kept, each floor holds all that's left, and at least one
   cell, of a floor from just before. So a cut may trim a floor, even to one cell, but may not make
-  one or split one. Dropping octaves and narrowing can move basins or make them, and so can a cut
-  that you write into `steps.json`.
+  one or split one.
+- So each basin in the shrunk terrain goes back, step by step, to one of the original's, and no two
+  go back to the same one. Dropping octaves and narrowing can move basins or make them, and so can a
+  cut that you write into `steps.json`.
 - A search that succeeds has saved the shrunk terrain's grid, with a seed and steps that replay to
   exactly that terrain. `replay` prints no grid but the one that its steps lead to.
 - The summary is printed before a save begins. The save doesn't remove the earlier steps, or move

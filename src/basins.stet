@@ -173,7 +173,7 @@ fn flat_around(terrain: Terrain, start: Cell) -> Flat {
 }
 
 // The two cells are as high as each other, and are on the same floors.
-spec fn is_alike(terrain: Terrain, cell: Cell, other: Cell) -> Bool {
+pub spec fn is_alike(terrain: Terrain, cell: Cell, other: Cell) -> Bool {
   terrain.has(cell)
     and terrain.has(other)
     and terrain.at(cell) == terrain.at(other)

@@ -1,0 +1,78 @@
+// Follows each basin of a shrunk terrain back to the one that flattening started from. The shrinker
+// only judges one step at a time, and this shows what that adds up to. Only claims use it.
+import ./basins { is_alike, is_left_within, only_trims_basins }
+import ./cut { place_after }
+import ./flatten { Floor, has_no_new_basin, is_floor, is_within, touches }
+import ./noise { Source }
+import ./steps { Step, Trail, cuts_only_trim, outcome }
+import ./terrain { Cell, Terrain }
+
+part proofs/lineage
+
+// The floor of one basin, and not of several that happen to be level with each other.
+spec fn is_basin(terrain: Terrain, floor: Floor) -> Bool {
+  is_floor(terrain, floor) and every cell in floor.cells { is_alike(terrain, cell, floor.cells[0]) }
+}
+
+// Two basins of one terrain are the same if they share a cell.
+spec fn overlap(a: Floor, b: Floor) -> Bool {
+  any cell in a.cells { b.cells.has(cell) }
+}
+
+// The step leaves some of `earlier`, and all that it leaves is part of `basin`.
+spec fn turns_into(earlier: Floor, step: Step, basin: Floor) -> Bool {
+  if step.cut() is some(cut) {
+    is_left_within(earlier, cut, basin)
+  } else {
+    is_within(earlier, basin)
+  }
+}
+
+// A basin as it was in the original, and then as it stood after each flattening or cut.
+spec data Lineage { earlier: List<Floor>, latest: Floor }
+
+spec fn Lineage.first(self) -> Floor { @earlier.first() else @latest }
+
+// The same lineage, a step earlier.
+spec fn Lineage.previous(self) -> Lineage? {
+  latest = try @earlier.last()
+  Lineage { earlier: @earlier[..@earlier.size - 1], latest }
+}
+
+spec fn is_lineage(start: Source, steps: [Step], lineage: Lineage) -> Bool {
+  specimen = outcome(start, steps) else return false
+  if not is_basin(specimen.terrain, lineage.latest) { return false }
+  if not specimen.is_edited { return lineage.earlier.is_empty() }
+  steps.last() is some(last)
+    and lineage.previous() is some(previous)
+    and is_lineage(start, steps[..steps.size - 1], previous)
+    and turns_into(previous.latest, last, lineage.latest)
+}
+
+pub proof fn each_basin_goes_back(trail: Trail, basin: Floor) {
+  require is_basin(trail.specimen.terrain, basin)
+  claim trail.specimen.source.ground() is some(original) and any lineage: Lineage {
+    is_lineage(trail.start, trail.steps, lineage)
+      and lineage.latest == basin
+      and is_basin(original, lineage.first())
+  }
+
+  has_a_lineage(trail.start, trail.steps, basin)
+}
+
+pub proof fn no_two_basins_go_back_to_one(start: Source, steps: [Step], a: Lineage, b: Lineage) {
+  require is_lineage(start, steps, a) and is_lineage(start, steps, b)
+  claim if overlap(a.first(), b.first()) { overlap(a.latest, b.latest) }
+
+  if steps.last() is some(last)
+      and a.previous() is some(previous_a)
+      and b.previous() is some(previous_b)
+      and outcome(start, steps[..steps.size - 1]) is some(before) {
+    no_two_basins_go_back_to_one(start, steps[..steps.size - 1], previous_a, previous_b)
+    if overlap(previous_a.latest, previous_b.latest) {
+      stays_in_one_piece(
+        before.terrain, last, previous_a.latest, previous_b.latest, a.latest, b.latest,
+      )
+    }
+  }
+}
