@@ -275,15 +275,17 @@ test "nothing is saved if the last check passes, or fails in another way" {
   })
 }
 
-test "whenever the checker can't be run, the search ends and nothing is saved" {
+test "whenever the checker can't be run, the search ends, names any seed it found and saves nothing" {
   // These are two seeds, four windows, a flattening, a cut and the last check.
   answers = [0, 3, 0, 0, 0, 0, 3, 3, 3]
   (count, code) = (each(0..9), each(126, 127))
+  seed_line = "Seed 8 breaks the check (exit code 3) with 2 x 1 cells and 1 octave.\n"
+  found = if count >= 2 { seed_line } else { "" }
   with_tool(() => {
     answer_with(answers[..count] + [code])
     expect search_without_saving() == CommandResult {
       exit_code: 2,
-      stderr: "shrink-terrain: can't run `mine`: exit code {code}\ncheck {count + 1}\n",
+      stderr: "{found}shrink-terrain: can't run `mine`: exit code {code}\ncheck {count + 1}\n",
     }
   })
 }

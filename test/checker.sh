@@ -112,6 +112,8 @@ expect_no_result() {
 }
 
 expect_no_result 2 no-such-checker --check ./no-such-checker
+expect_no_result 2 'Seed 41 breaks the check (exit code 3) with 64 x 64 cells and 5 octaves.' \
+  --check 'test $(wc -l) -ge 3 || exit 127; exit 3' --seed 41
 expect_no_result 2 'the checker may be broken' --check 'awk -f typo.awk'
 expect_text err typo.awk
 expect_no_result 2 "the checker's answer varies" --width 4 --height 4 \

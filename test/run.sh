@@ -40,6 +40,16 @@ diff /dev/null out
 expect_text err 'Seed 1000 breaks two-sweeps'
 expect_text err '"counterexample/terrain.ppm": '
 
+# A search that's stopped while it shrinks has shown its seed. This one would take half a minute.
+: > err
+"$PROGRAM" find --property two-sweeps --width 2500 --height 2500 --out stopped > out 2> err &
+search=$!
+until test -s err || ! kill -0 $search 2> /dev/null; do sleep 0.01; done
+kill $search
+wait $search || true
+echo 'Seed 1 breaks two-sweeps with 2500 x 2500 cells and 5 octaves.' | diff - err
+test ! -e stopped
+
 # The most cells that are allowed still shrink to a handful, and replay.
 expect_exit 0 "$PROGRAM" find --width 5000 --height 5000 --out large
 expect_text err '3 x 4 cells and 1 octave'
