@@ -9,7 +9,7 @@ import ./noise { Octaves, Source, Window }
 import ./saved { Broken }
 import ./shrink
 import ./smallest
-import ./steps { Trail }
+import ./steps { Specimen, Trail }
 import ./terrain { Side, Terrain }
 
 // Finds noise terrains that break a drainage property, and shrinks them.
@@ -108,6 +108,12 @@ fn find(search: Search) -> u8 {
       and smallest.is_smallest(trail.specimen, terrain => named.holds(terrain))
   }
 
+  // The seed is shown before any step is tried, so that it's known however the run ends.
+  claim never uses Specimen.after except [shrink.shrink]
+  claim before shrink.shrink(trail, _) {
+    io.print_error(seed_line(:property(chosen(search)), trail.start)) called
+  }
+
   // The seed is shown first, so that it's known even if the save fails.
   claim before saved.save(_, broken, trail, _) { io.print_error(summary(broken, trail)) called }
 
@@ -153,6 +159,12 @@ fn find_by_check(search: Search, checker: Checker) -> u8 {
           and identical(found, trail)
           and kind == failure
       }
+  }
+
+  // The seed is shown before any step is tried, so that it's known however the run ends.
+  claim never uses Specimen.after except [shrink.shrink_by_check]
+  claim before shrink.shrink_by_check(trail, _, failure) {
+    io.print_error(seed_line(:check(failure), trail.start)) called
   }
 
   claim before saved.save(_, broken, trail, _) { io.print_error(summary(broken, trail)) called }
@@ -212,12 +224,19 @@ fn report_held(subject: Str, tries: Tries) -> u8 {
   1
 }
 
+fn seed_line(broken: Broken, start: Source) -> Text {
+  size = extent(start.window.width, start.window.height, start.octaves)
+  "Seed {start.seed} breaks {broken.label()} with {size}."
+}
+
+fn shrunk_line(trail: Trail) -> Text {
+  Specimen { source, terrain, .. } = trail.specimen
+  size = extent(terrain.width, terrain.height, source.octaves)
+  "Shrunk in {trail.steps.size.with_noun("step", "steps")} to {size}."
+}
+
 fn summary(broken: Broken, trail: Trail) -> Text {
-  Trail { start, specimen, .. } = trail
-  first = extent(start.window.width, start.window.height, start.octaves)
-  last = extent(specimen.terrain.width, specimen.terrain.height, specimen.source.octaves)
-  step_count = trail.steps.size.with_noun("step", "steps")
-  "Seed {start.seed} breaks {broken.label()} with {first}.\nShrunk in {step_count} to {last}."
+  "{seed_line(broken, trail.start)}\n{shrunk_line(trail)}"
 }
 
 fn extent(width: Side, height: Side, octaves: Octaves) -> Text {
