@@ -28,6 +28,7 @@ None.
     heights.
 13. A search that's refused leaves the earlier result whole. That includes one whose checker may be
     broken, since it ends on a single cell with exit code 1 or 2.
+14. The seed is shown once, as soon as its failure is found and before any shrinking.
 
 ## Other rules
 - A local minimum is a cell that's strictly lower than all of its (up to eight) neighbours, even on

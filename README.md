@@ -35,8 +35,11 @@ It also saves three files in `counterexample/`, or in the folder that `--out` na
 In `steps.json`, a cut is `{"cut-row": 3}` or `{"cut-column": 0}`. Rows, columns and flattened cells
 count from 0, in the grid as it stands at that step.
 
-If one of the three can't be written, they all stay as they were. The summary still gives the seed,
-and the error after it names the file.
+The summary's first line is printed as soon as the failure is found, so you have the seed even if
+shrinking doesn't finish.
+
+If one of the three files can't be written, they all stay as they were, and the error after the
+summary names it.
 
 `find --help` lists the other options: `--tries`, `--width`, `--height` and `--octaves`. The exit
 code is 0 if a terrain was found or replayed, 1 if the property held for every seed that was tried,
@@ -149,7 +152,8 @@ Water can move to any of a cell's eight neighbours, and leaves the terrain at it
 To build in another property, add a case to `Property` in src/drainage.stet, and list the cells
 that it gets wrong in `faulty_cells`. Then `stet build` makes tmp/main, which can search with it.
 Your routine has to cope with terrains as small as 1 x 1, since a panic ends the search and saves
-nothing. The shrinker itself, `find` in src/shrink.stet, takes any `readonly fn(Terrain) -> Bool`.
+nothing. The search and the shrinker themselves, `find` and `shrink_by_property` in src/shrink.stet,
+take any `readonly fn(Terrain) -> Bool`.
 
 `stet release` also runs the tests and the proofs. Before it will pass, give your case a plain
 version in src/plain.tests, add it to the examples in src/drainage.tests that break it, and run
@@ -177,8 +181,9 @@ Proved for every run that finishes, with a built-in property or whatever a check
   cut that you write into `steps.json`.
 - A search that succeeds has saved the shrunk terrain's grid, with a seed and steps that replay to
   exactly that terrain. `replay` prints no grid but the one that its steps lead to.
-- The summary is printed before a save begins. The save doesn't remove the earlier steps, or move
-  any new file into place, until it has written drafts of all three.
+- The line with the seed is printed before any step is tried, even in a run that doesn't finish.
+- The whole summary is printed before a save begins. The save doesn't remove the earlier steps, or
+  move any new file into place, until it has written drafts of all three.
 - A step is refused if it adds octaves, leaves the window, doesn't lower its cell, cuts outside the
   grid, leaves no cells, or changes the octaves or the window after a flattening or a cut. No other
   step is.

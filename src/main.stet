@@ -104,18 +104,19 @@ fn find(search: Search) -> u8 {
         search.tries,
         terrain => named.holds(terrain),
       )
+      and shrink.fails_throughout(trail, terrain => named.holds(terrain))
       and not named.holds(trail.specimen.terrain)
       and smallest.is_smallest(trail.specimen, terrain => named.holds(terrain))
   }
 
   // The seed is shown before any step is tried, so that it's known however the run ends.
-  claim never uses Specimen.after except [shrink.shrink]
-  claim before shrink.shrink(trail, _) {
+  claim never uses Specimen.after except [shrink.shrink_by_property]
+  claim before shrink.shrink_by_property(trail, _) {
     io.print_error(seed_line(:property(chosen(search)), trail.start)) called
   }
 
-  // The seed is shown first, so that it's known even if the save fails.
-  claim before saved.save(_, broken, trail, _) { io.print_error(summary(broken, trail)) called }
+  // The whole summary is shown even if the save fails.
+  claim before saved.save(_, broken, trail, _) { has_shown_summary(broken, trail) }
 
   // A size that's over the limit is refused, with no search, no files and no grid.
   claim if search.width * search.height > 25_000_000 {
@@ -137,10 +138,12 @@ fn find(search: Search) -> u8 {
   property = search.property else :raise_pits
   first = search.first_source()
   first.check_size()
-  trail = shrink.find(first, search.tries, terrain => property.holds(terrain))
+  var trail = shrink.find(first, search.tries, terrain => property.holds(terrain))
     else return report_held(property.label(), search.tries)
 
-  io.print_error(summary(:property(property), trail))
+  io.print_error(seed_line(:property(property), trail.start))
+  shrink.shrink_by_property(edit trail, terrain => property.holds(terrain))
+  io.print_error(shrunk_line(trail))
   terrain = trail.specimen.terrain
   saved.save(search.folder(), :property(property), trail, Set.of(property.faulty_cells(terrain)))
   io.write_stdout(terrain.grid_text())
@@ -148,17 +151,24 @@ fn find(search: Search) -> u8 {
 }
 
 fn find_by_check(search: Search, checker: Checker) -> u8 {
-  // What's saved is what the search found, and a later check of it failed with the same kind.
+  // What's shrunk is what the search found, with its kind of failure.
+  claim before shrink.shrink_by_check(trail, _, failure) {
+    any shrink.find_by_check(first, tries, _) returned some((found, kind)) {
+      first == requested(search)
+        and tries == search.tries
+        and identical(found, trail)
+        and kind == failure
+    }
+  }
+
+  // What's saved is what was shrunk, and a later check of it failed with the same kind.
   claim before saved.save(_, broken, trail, _) {
     broken is :check(failure)
       and has_just_failed(trail.specimen.terrain, failure)
-      and (after shrink.find_by_check returned _ { Checker.check called })
-      and any shrink.find_by_check(first, tries, _) returned some((found, kind)) {
-        first == requested(search)
-          and tries == search.tries
-          and identical(found, trail)
-          and kind == failure
-      }
+      and (after shrink.shrink_by_check returned _ { Checker.check called })
+      and last shrink.shrink_by_check(shrunk, _, kind) returned _
+      and identical(shrunk, trail)
+      and kind == failure
   }
 
   // The seed is shown before any step is tried, so that it's known however the run ends.
@@ -167,7 +177,7 @@ fn find_by_check(search: Search, checker: Checker) -> u8 {
     io.print_error(seed_line(:check(failure), trail.start)) called
   }
 
-  claim before saved.save(_, broken, trail, _) { io.print_error(summary(broken, trail)) called }
+  claim before saved.save(_, broken, trail, _) { has_shown_summary(broken, trail) }
 
   // No grid is printed unless it's been saved.
   claim before io.write_stdout(_) { saved.save returned _ }
@@ -179,12 +189,14 @@ fn find_by_check(search: Search, checker: Checker) -> u8 {
     broken is :check(failure) and not is_suspect(trail.specimen.terrain, failure)
   }
 
+  claim if succeeds {
+    after shrink.find_by_check returned some(_) { shrink.shrink_by_check returned _ }
+  }
+
   claim if succeeds and result != 0 {
-    every shrink.find_by_check returned found {
-      if found is some((trail, failure)) {
-        terrain = trail.specimen.terrain
-        result == 2 and (is_suspect(terrain, failure) or not has_just_failed(terrain, failure))
-      }
+    every shrink.shrink_by_check(trail, _, failure) returned _ {
+      terrain = trail.specimen.terrain
+      result == 2 and (is_suspect(terrain, failure) or not has_just_failed(terrain, failure))
     }
   }
 
@@ -195,13 +207,17 @@ fn find_by_check(search: Search, checker: Checker) -> u8 {
 
   first = search.first_source()
   first.check_size()
-  (trail, failure) = shrink.find_by_check(first, search.tries, checker)
+  (found, failure) = shrink.find_by_check(first, search.tries, checker)
     else return report_held("The check", search.tries)
+
+  io.print_error(seed_line(:check(failure), found.start))
+  var trail = found
+  shrink.shrink_by_check(edit trail, checker, failure)
 
   terrain = trail.specimen.terrain
   var marks = Marks(terrain.width, terrain.height)
   answer = checker.check(terrain, chunk => marks.read(chunk))
-  io.print_error(summary(:check(failure), trail))
+  io.print_error(shrunk_line(trail))
   show_errors(answer.errors)
   if answer.failure != failure {
     return io.report(2, "shrink-terrain: the checker's answer varies, so nothing was saved")
@@ -235,8 +251,9 @@ fn shrunk_line(trail: Trail) -> Text {
   "Shrunk in {trail.steps.size.with_noun("step", "steps")} to {size}."
 }
 
-fn summary(broken: Broken, trail: Trail) -> Text {
-  "{seed_line(broken, trail.start)}\n{shrunk_line(trail)}"
+spec fn has_shown_summary(broken: Broken, trail: Trail) -> Bool {
+  io.print_error(seed_line(broken, trail.start)) called
+    and io.print_error(shrunk_line(trail)) called
 }
 
 fn extent(width: Side, height: Side, octaves: Octaves) -> Text {

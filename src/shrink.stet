@@ -46,28 +46,36 @@ pub spec fn is_first_failure(
   }
 }
 
-// Tries `first` and then the seeds after it, and shrinks the first terrain that breaks the
-// property. Returns none if it holds for all of them.
+// Tries `first` and then the seeds after it, and returns the first terrain that breaks the
+// property, ready to be shrunk. Returns none if it holds for all of them.
 pub fn find(first: Source, tries: Int, holds: readonly fn(Terrain) -> Bool) -> Trail? {
   proved require first.fits()
   claim if result is none { holds_for_seeds(first, tries, holds) }
   claim if result is some(trail) { is_first_failure(trail.start, first, tries, holds) }
-  claim if result is some(trail) { fails_throughout(trail, holds) }
-  claim if result is some(trail) { not holds(trail.specimen.terrain) }
-  claim if result is some(trail) { is_smallest(trail.specimen, holds) }
+  claim if result is some(trail) {
+    fails_throughout(trail, holds) and not trail.specimen.is_edited
+  }
 
-  var trail = try first_failure(first, tries, holds)
-  shrink(edit trail, holds)
-  proof fails_at_the_end(trail, holds)
-  trail
+  first_failure(first, tries, holds)
 }
 
-// Does the same with a checker, and also returns the kind of the first failure.
+pub fn shrink_by_property(edit trail: Trail, holds: readonly fn(Terrain) -> Bool) {
+  proved require not trail.specimen.is_edited and fails_throughout(trail, holds)
+  claim trail.start == old trail.start
+  claim fails_throughout(trail, holds)
+  claim not holds(trail.specimen.terrain)
+  claim is_smallest(trail.specimen, holds)
+
+  shrink(edit trail, holds)
+  proof fails_at_the_end(trail, holds)
+}
+
+// Searches as `find` does, with a checker, and also returns the kind of the first failure.
 pub fn find_by_check(first: Source, tries: Int, checker: Checker) -> (Trail, Failure)? {
   proved require first.fits()
 
-  // Shrinking starts from a terrain that has just failed, and none before it failed in another way.
-  claim before shrink_by_check(trail, _, failure) {
+  // The terrain has just failed, and none before it failed in another way.
+  claim if succeeds and result is some((trail, failure)) {
     trail.steps.is_empty()
       and has_just_failed(trail.specimen.terrain, failure)
       and every Checker.check returned answer {
@@ -75,30 +83,21 @@ pub fn find_by_check(first: Source, tries: Int, checker: Checker) -> (Trail, Fai
       }
   }
 
-  claim never uses Trail.record except [shrink_by_check]
-  claim if succeeds and result is some((trail, failure)) {
-    last shrink_by_check(shrunk, _, kind) returned _
-      and identical(shrunk, trail)
-      and kind == failure
-  }
-
   claim if succeeds and result is none {
     every Checker.check returned answer { answer.failure is none }
   }
 
   var latest: Failure? = none
-  var trail = try first_failure(first, tries, terrain => {
+  trail = try first_failure(first, tries, terrain => {
     latest = checker.check(terrain).failure
     latest is none
   })
 
-  failure = latest else panic("the search stops at a failure")
-  shrink_by_check(edit trail, checker, failure)
-  (trail, failure)
+  (trail, latest else panic("the search stops at a failure"))
 }
 
 // Any other kind of failure counts as a pass, so that it can't replace the one that was found.
-fn shrink_by_check(edit trail: Trail, checker: Checker, failure: Failure) {
+pub fn shrink_by_check(edit trail: Trail, checker: Checker, failure: Failure) {
   proved require not trail.specimen.is_edited
   claim trail.start == old trail.start
   claim before Trail.record(_, _, next) { has_just_failed(next.terrain, failure) }
@@ -121,12 +120,14 @@ fn first_failure<E>(first: Source, tries: Int, holds: fn(Terrain) -> Bool fails 
 }
 
 // Searching and shrinking end, whichever terrains break the property. This is only here for its
-// claim, which on `find` would ask the same proof of each routine that's added as a property.
+// claim, which on those two would ask the same proof of each routine that's added as a property.
 pub fn find_among(first: Source, tries: Int, failing: [Terrain]) -> Trail? {
   proved require first.fits()
   claim terminates
 
-  find(first, tries, terrain => not failing.has(terrain))
+  var trail = try find(first, tries, terrain => not failing.has(terrain))
+  shrink_by_property(edit trail, terrain => not failing.has(terrain))
+  trail
 }
 
 // Dropping octaves and narrowing both make this smaller.

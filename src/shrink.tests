@@ -11,8 +11,14 @@ fn source(seed: u64, octaves: Int = 5, width: Int = 16, height: Int = 16) -> Sou
   Source { seed, octaves, window: Window { width, height } }
 }
 
+fn find_and_shrink(first: Source, tries: Int, holds: readonly fn(Terrain) -> Bool) -> Trail? {
+  var trail = try find(first, tries, holds)
+  shrink_by_property(edit trail, holds)
+  trail
+}
+
 fn counterexample(first: Source, holds: readonly fn(Terrain) -> Bool) -> Trail {
-  find(first, 1000, holds) else panic("no terrain broke the property")
+  find_and_shrink(first, 1000, holds) else panic("no terrain broke the property")
 }
 
 test "a property that always holds has no counterexample" {
@@ -223,7 +229,7 @@ test "a search reports the first seed that fails, and shrinks it as far as a ste
   height: Small,
 ) {
   candidates = List.filled_by(3, offset => source(seed +% u64(offset), octaves, width, height))
-  found = find(candidates[0], 3, terrain => property.holds(terrain))
+  found = find_and_shrink(candidates[0], 3, terrain => property.holds(terrain))
   expect found?.start == candidates.first_where(start => breaks(property, start.generate()))
   if found is some(trail) {
     expect_sound_steps(property, trail)
