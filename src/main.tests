@@ -293,6 +293,17 @@ fn make_link(name: Str, target: Path) {
   main_host().run_function(() => file_details.make_symlink(target, "kept/{name}"))
 }
 
+test "a save doesn't spoil the result that its grid is linked to" with scenarios {
+  with_tool(() => {
+    write_file("kept/other/steps.json", kept_steps)
+    write_file("kept/other/grid.txt", kept_grid)
+    make_link("grid.txt", "other/grid.txt")
+    found = run_command(small_search)
+    expect found.exit_code == 0 and read_file("kept/other/grid.txt") == kept_grid
+    expect read_file("kept/grid.txt") == found.stdout
+  })
+}
+
 test "a save follows a link to the grid, and replaces a link to other steps" with scenarios {
   has_target = each(true, false)
   with_tool(() => {

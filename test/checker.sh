@@ -101,6 +101,17 @@ expect_exit 0 "$PROGRAM" find --check 'sleep 30; true' --timeout 300 \
 echo 9609 | diff - out
 expect_text err '(timed out)'
 
+# A link to another result's grid is replaced, even if it appears during the search.
+mkdir -p l/keep
+cp old.json l/keep/steps.json
+printf '9609 9690 9675\n9656 9689 9630\n' > l/keep/grid.txt
+expect_exit 0 "$PROGRAM" find --check 'ln -sf keep/grid.txt l/grid.txt; exit 3' \
+  --seed 7 --width 1 --height 1 --octaves 1 --out l
+echo 9609 | diff - l/grid.txt
+expect_text err 'Shrunk in 0 steps to 1 x 1 cells'
+expect_exit 0 "$PROGRAM" replay l/keep/steps.json --check 'cmp - l/keep/grid.txt'
+expect_text err "This terrain doesn't break the check."
+
 # Checks that a search ends with this code and message, prints no grid and saves nothing.
 expect_no_result() {
   exit_code=$1 message=$2
