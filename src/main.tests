@@ -304,25 +304,74 @@ test "a save doesn't spoil the result that its grid is linked to" with scenarios
   })
 }
 
-test "a save follows a link to the grid, and replaces a link to other steps" with scenarios {
-  has_target = each(true, false)
+// Where a link among the saved files may lead.
+type Target = other_result | grid | picture | steps | read_only | folder | outside | nowhere
+
+fn Target.path(self, name: Str) -> Path {
+  match self {
+    :other_result => "other/{name}"
+    :grid => "grid.txt"
+    :picture => "terrain.ppm"
+    :steps => "steps.json"
+    :read_only => "note"
+    :folder => "other"
+    :outside => "../elsewhere"
+    :nowhere => "missing"
+  }
+}
+
+// Where each of the three names leads, or none if it isn't a link.
+fn saved_links() -> List<List<u8>?> {
+  result_names.map(name => main_host().run_function(() => {
+    if io.stat_no_follow("kept/{name}")?.kind != :link { return none }
+    some(file_details.link_target("kept/{name}"))
+  }))
+}
+
+fn other_files() -> Map<Text, List<u8>> {
+  var files = all_files()
+  files.retain((path, _) => not result_names.any(name => path == "kept/{name}"))
+  files
+}
+
+test "wherever the three names lead, a save changes just them, or nothing if it fails" (
+  targets: [Target?; 3],
+  has_room: Bool,
+) with scenarios {
+  set_time_limit(120s)
   with_tool(() => {
-    write_earlier(if has_target { ["linked"] } else { [] })
-    write_file("other.json", kept_steps)
-    make_link("grid.txt", "linked")
-    make_link("steps.json", "../other.json")
-    found = run_command(small_search)
-    expect found.exit_code == 0 and read_file("kept/linked") == found.stdout
-    expect read_file("other.json") == kept_steps
-    expect run_command("replay kept/steps.json").stdout == found.stdout
+    write_earlier(result_names.map(name => "other/{name}"))
+    write_file("elsewhere", "mine too")
+    main_host().run_function(() => file_details.chmod("kept/note", 0o444))
+    for index, name in result_names {
+      match targets[index] {
+        some(target) => make_link(name, target.path(name))
+        none => write_file("kept/{name}", "the earlier {name}")
+      }
+    }
+
+    (links, others) = (saved_links(), other_files())
+    if has_room {
+      found = run_command(small_search)
+      expect found.exit_code == 0 and other_files() == others
+      expect saved_links() == [none, none, none] and read_file("kept/grid.txt") == found.stdout
+      expect run_command("replay kept/steps.json").stdout == found.stdout
+    } else {
+      // There's room for the grid, but not for the picture.
+      main_host().edit_disk(disk => { disk.free_bytes = 10_000 })
+      expect_failed_save("kept/terrain.ppm")
+      expect saved_links() == links
+    }
   })
 }
 
-test "a save that would put the picture in the grid's file changes nothing" with scenarios {
+test "a save goes into the folder that --out is a link to" with scenarios {
   with_tool(() => {
-    write_earlier(["grid.txt", "steps.json"])
-    make_link("terrain.ppm", "grid.txt")
-    expect_failed_save("kept/terrain.ppm")
+    write_file("real/grid.txt", kept_grid)
+    main_host().run_function(() => file_details.make_symlink("real", "kept"))
+    found = run_command(small_search)
+    expect found.exit_code == 0 and read_file("real/grid.txt") == found.stdout
+    expect run_command("replay real/steps.json").stdout == found.stdout
   })
 }
 
