@@ -29,6 +29,8 @@ None.
 13. A search that's refused leaves the earlier result whole. That includes one whose checker may be
     broken, since it ends on a single cell with exit code 1 or 2.
 14. The seed is shown once, as soon as its failure is found and before any shrinking.
+15. A save never changes what a link among its three files leads to. It replaces the link itself, or
+    leaves it if the save fails.
 
 ## Other rules
 - A local minimum is a cell that's strictly lower than all of its (up to eight) neighbours, even on
@@ -68,8 +70,7 @@ None.
   group's sticky folder in which `steps.json` is yours and another of the three is a colleague's.
 - A save needs room for the new files beside the old ones. It fails if any of the three is
   read-only, or is a folder, even an empty one. A folder that it made for them stays.
-- A file that's replaced keeps its permissions. If `grid.txt` or `terrain.ppm` is a link to another
-  file in the folder, that file is replaced. If `steps.json` is a link, the link itself is.
+- A file that's replaced keeps its permissions. One that replaces a link gets those of a new file.
 - `replay` refuses a step that adds octaves, leaves the window, doesn't lower its cell, cuts outside
   the grid, leaves no cells, or changes the octaves or the window after a flattening or a cut. It
   takes a cut that adds a basin, since it saves nothing. It says whether the terrain breaks the

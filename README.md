@@ -39,7 +39,8 @@ The summary's first line is printed as soon as the failure is found, so you have
 shrinking doesn't finish.
 
 If one of the three files can't be written, they all stay as they were, and the error after the
-summary names it.
+summary names it. If one is a link, the link itself is replaced, and whatever it led to is left
+alone. The folder may be a link too, and that one is followed.
 
 `find --help` lists the other options: `--tries`, `--width`, `--height` and `--octaves`. The exit
 code is 0 if a terrain was found or replayed, 1 if the property held for every seed that was tried,
@@ -234,7 +235,7 @@ Only tested:
 - The picture. The saved one is read back, and its red dots are compared with the cells where the
   plain version of the property fails.
 - Reading the options and the file to replay, the messages, which file gets which name, and what
-  reaches the disk, including when a save is interrupted or two run at once.
+  reaches the disk, including when a name is a link, a save is interrupted or two run at once.
 - That a save notices in time when there's no room, a file may not be replaced or a folder has its
   name. It then leaves the earlier files as they were, and no draft.
 

@@ -83,8 +83,8 @@ pub fn save(folder: Path, broken: Broken, trail: Trail, marked: Set<Cell>) {
   io.make_folders(folder)
   _lock = io.lock("{folder}/")
 
-  grid = Slot.through("{folder}/grid.txt")
-  image = Slot.through("{folder}/terrain.ppm")
+  grid = Slot.at("{folder}/grid.txt")
+  image = Slot.at("{folder}/terrain.ppm")
   recipe = Slot.at("{folder}/steps.json")
   slots = [grid, image, recipe]
 

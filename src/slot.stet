@@ -1,26 +1,13 @@
 // Replaces a file in two halves, so that several can be written before any of them changes.
-import file_details
 import io
 
 // Every run uses the same draft, so whoever uses a Slot has to hold a lock. A draft is right beside
 // its file, so writing it shows that the file's folder can be changed. `stet check` can't trace
 // such a name and warns of it, but it's inside the limits whenever the file is.
-pub type Slot {
-  path: Path,   // what the user asked for, and what errors name
-  place: Path,  // the file that gets replaced
-  draft: Path,
-}
+pub type Slot { path: Path, draft: Path }
 
-// If `path` is a link, the link itself is replaced.
-pub fn Slot.at(path: Path) -> Slot {
-  Slot { path, place: path, draft: "{path}.shrink-terrain-draft" }
-}
-
-// If `path` is a link, it stays, and the file that it leads to is replaced. The limits in
-// package.stet keep that inside the folder.
-pub fn Slot.through(path: Path) -> Slot {
-  Slot { ..Slot.at(file_details.resolve_link(path)), path }
-}
+// If `path` is a link, the link itself is replaced, since it may lead into another result.
+pub fn Slot.at(path: Path) -> Slot { Slot { path, draft: "{path}.shrink-terrain-draft" } }
 
 // Writes the new contents beside the file, with its permissions. Fails if there's a draft already,
 // or if the file may not be replaced.
@@ -30,24 +17,24 @@ pub fn Slot.write_draft(self, contents: [u8]) {
   }
 
   {
-    kind = io.stat_no_follow(@place)?.kind
+    kind = io.stat_no_follow(@path)?.kind
 
     // A rename alone would replace a read-only file.
-    if kind == :file { _ = io.open_to_write(@place, create: false) }
+    if kind == :file { _ = io.open_to_write(@path, create: false) }
 
     // A link has no permissions to pass on. Nor has the draft, which isn't there yet.
-    io.stage(if kind == :link { @draft } else { @place }, contents, at: @draft)
+    io.stage(if kind == :link { @draft } else { @path }, contents, at: @draft)
   } catch e {
     fail io.error(@path, e.reason)
   }
 }
 
-pub fn Slot.remove_earlier(self) { io.remove(@place) }
+pub fn Slot.remove_earlier(self) { io.remove(@path) }
 
 pub fn Slot.commit(self) {
-  claim if succeeds { io.rename(@draft, @place) returned _ }
+  claim if succeeds { io.rename(@draft, @path) returned _ }
 
-  io.rename(@draft, @place) catch e { fail io.error(@path, e.reason) }
+  io.rename(@draft, @path) catch e { fail io.error(@path, e.reason) }
 }
 
 pub fn Slot.discard_draft(self) {
