@@ -69,7 +69,8 @@ None.
   disk that breaks then, so `steps.json` may be lost. That takes a file that's a mount point, or a
   group's sticky folder in which `steps.json` is yours and another of the three is a colleague's.
 - A save needs room for the new files beside the old ones. It fails if any of the three is
-  read-only, or is a folder, even an empty one. A folder that it made for them stays.
+  read-only, is a folder, even an empty one, or is a colleague's link that a sticky folder protects.
+  A folder that it made for them stays.
 - A file that's replaced keeps its permissions. One that replaces a link gets those of a new file.
 - `replay` refuses a step that adds octaves, leaves the window, doesn't lower its cell, cuts outside
   the grid, leaves no cells, or changes the octaves or the window after a flattening or a cut. It

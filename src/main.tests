@@ -236,7 +236,7 @@ fn expect_failed_save(culprit: Str) {
   expect problem.starts_with("shrink-terrain: \"{culprit}\": ")
 }
 
-type Obstacle = folder | empty_folder | read_only | forbidden | colleagues
+type Obstacle = folder | empty_folder | read_only | forbidden | colleagues | colleagues_link
 
 test "whatever is in the way of whichever file, a failed save changes nothing" with scenarios {
   set_time_limit(120s)
@@ -261,6 +261,17 @@ test "whatever is in the way of whichever file, a failed save changes nothing" w
           file_details.chown("kept/{name}", 2000, none)
           file_details.chmod("kept", 0o1777)
         })
+      }
+      // Root or the folder's owner could replace it, so this runs as neither.
+      :colleagues_link => {
+        main_host().run_function(() => {
+          file_details.chmod("kept", 0o1777)
+          for other in others { file_details.chown("kept/{other}", 1000, none) }
+        })
+
+        main_host().edit_disk(disk => { disk.user = 2000 })
+        make_link(name, "note")
+        main_host().edit_disk(disk => { disk.user = 1000 })
       }
     }
 
@@ -362,6 +373,29 @@ test "wherever the three names lead, a save changes just them, or nothing if it 
       expect_failed_save("kept/terrain.ppm")
       expect saved_links() == links
     }
+  })
+}
+
+test "a link is replaced wherever the system would allow it" with scenarios {
+  // These are the folder's mode and owner, the link's owner, and who runs the search.
+  (mode, folder_owner, link_owner, user) = each(
+    (0o777, 3000, 2000, 1000),
+    (0o1777, 3000, 1000, 1000),
+    (0o1777, 1000, 2000, 1000),
+    (0o1777, 3000, 2000, 0),
+  )
+  with_tool(() => {
+    write_earlier([])
+    main_host().run_function(() => {
+      file_details.chmod("kept", mode)
+      file_details.chown("kept", folder_owner, none)
+    })
+
+    main_host().edit_disk(disk => { disk.user = link_owner })
+    make_link("grid.txt", "note")
+    main_host().edit_disk(disk => { disk.user = user })
+    found = run_command(small_search)
+    expect read_file("kept/grid.txt") == found.stdout and read_file("kept/note") == "mine"
   })
 }
 

@@ -83,9 +83,9 @@ pub fn save(folder: Path, broken: Broken, trail: Trail, marked: Set<Cell>) {
   io.make_folders(folder)
   _lock = io.lock("{folder}/")
 
-  grid = Slot.at("{folder}/grid.txt")
-  image = Slot.at("{folder}/terrain.ppm")
-  recipe = Slot.at("{folder}/steps.json")
+  grid = Slot.at(folder, "grid.txt")
+  image = Slot.at(folder, "terrain.ppm")
+  recipe = Slot.at(folder, "steps.json")
   slots = [grid, image, recipe]
 
   // A run that was killed may have left its drafts.
