@@ -118,5 +118,6 @@ proof fn stays_in_one_piece(
   require turns_into(earlier_a, step, a) and turns_into(earlier_b, step, b)
   claim overlap(a, b)
 
+  // They share a cell, so they have the same ones, and any that the step leaves is in both a and b.
   prove is_within(earlier_a, earlier_b)
 }
