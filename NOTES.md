@@ -29,8 +29,8 @@ None.
 13. A search that's refused leaves the earlier result whole. That includes one whose checker may be
     broken, since it ends on a single cell with exit code 1 or 2.
 14. The seed is shown once, as soon as its failure is found and before any shrinking.
-15. A save never changes what a link among its three files leads to. It replaces the link itself, or
-    leaves it if the save fails.
+15. A save never writes through a link among its three files. It replaces the link itself, or leaves
+    it if the save fails.
 
 ## Other rules
 - A local minimum is a cell that's strictly lower than all of its (up to eight) neighbours, even on
@@ -81,8 +81,9 @@ None.
 - The picture's tints and slopes are stretched to fit each terrain, so two can't be compared.
 - Whatever a check leaves running is killed when it exits, so a server that the checker needs has to
   be started before the search.
-- A check gets none of the descriptors that the program opened itself. All checks share the ones that
-  it was started with, so what one reads from a pipe, such as bash's `<(...)`, is gone for the next.
+- A check gets none of the descriptors that the program opened itself. All checks share the ones
+  that it was started with, so what one reads from a pipe, such as bash's `<(...)`, is gone for the
+  next.
 - A checker that's killed by signal N and one that exits with 128 + N fail with the same kind.
 - A check's time includes reading its grid and printing, which is slower in the last check, at about
   250 MB a second, so one that prints gigabytes may time out only then. When the time is up, the

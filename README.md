@@ -44,7 +44,8 @@ alone. The folder may be a link too, and that one is followed.
 
 `find --help` lists the other options: `--tries`, `--width`, `--height` and `--octaves`. The exit
 code is 0 if a terrain was found or replayed, 1 if the property held for every seed that was tried,
-and 2 for a bad option or file, or a checker that can't be run, may be broken or whose answer varies.
+and 2 for a bad option or file, or a checker that can't be run, may be broken or whose answer
+varies.
 
 A terrain may have at most 25,000,000 cells, counted as width times height, and both commands refuse
 a larger one. At 5,000 x 5,000, a search that finds a failure takes from 10 seconds to a minute, and
@@ -54,9 +55,9 @@ up to 1.8 GB of memory. A tall, thin terrain of as many cells takes up to 2.4 GB
 
 In place of `--property`, give `--check COMMAND`. It's run by `sh -c` for each terrain, one at a
 time, in your folder and environment, apart from variables that begin with `STET_`. Its standard
-input is the grid, as `grid.txt` would hold it. It also gets the descriptors above 2 that the program
-was started with, at the same numbers, so `--check 'awk -f drains.awk 2>&3' 3>check.log` keeps a log
-of every check.
+input is the grid, as `grid.txt` would hold it. It also gets the descriptors above 2 that the
+program was started with, at the same numbers, so `--check 'awk -f drains.awk 2>&3' 3>check.log`
+keeps a log of every check.
 
 | The checker | What that means |
 |-|-|
@@ -71,8 +72,8 @@ error, and if your failure does too, a crash on a tiny grid can take its place.
 
 A mistyped checker usually fails on every grid. So **if the terrain ends as a single cell, and its
 kind is exit code 1 or 2, nothing is saved.** `find` says that the checker may be broken, prints no
-grid and exits with 2. That goes for a real failure too, unless it has another code. A broken checker
-that exits with any other code isn't noticed.
+grid and exits with 2. That goes for a real failure too, unless it has another code. A broken
+checker that exits with any other code isn't noticed.
 
 Here is a whole checker. Save it as `drains.awk`:
 

@@ -163,7 +163,9 @@ with_some() { "$@" 4< old.json 5> five 9>> nine; }
 # Every check has just the descriptors above 2 that it would have if the shell had run it.
 cat > descriptors.sh <<'END_OF_FILE'
 for path in /dev/fd/*; do
-  if test -e "$path" && test "${path##*/}" -gt 2; then printf '%s ' "$path" "$(readlink "$path")"; fi
+  if test -e "$path" && test "${path##*/}" -gt 2; then
+    printf '%s ' "$path" "$(readlink "$path")"
+  fi
 done
 echo
 END_OF_FILE
