@@ -316,11 +316,21 @@ test "a save doesn't spoil the result that its grid is linked to" with scenarios
 }
 
 // Where a link among the saved files may lead.
-type Target = other_result | grid | picture | steps | read_only | folder | outside | nowhere
+type Target =
+  | other_grid
+  | other_picture
+  | grid
+  | picture
+  | steps
+  | read_only
+  | folder
+  | outside
+  | nowhere
 
-fn Target.path(self, name: Str) -> Path {
+fn Target.path(self) -> Path {
   match self {
-    :other_result => "other/{name}"
+    :other_grid => "other/grid.txt"
+    :other_picture => "other/terrain.ppm"
     :grid => "grid.txt"
     :picture => "terrain.ppm"
     :steps => "steps.json"
@@ -345,18 +355,14 @@ fn other_files() -> Map<Text, List<u8>> {
   files
 }
 
-test "wherever the three names lead, a save changes just them, or nothing if it fails" (
-  targets: [Target?; 3],
-  has_room: Bool,
-) with scenarios {
-  set_time_limit(120s)
+fn expect_only_three_names_change(targets: [Target?; 3], has_room: Bool) {
   with_tool(() => {
     write_earlier(result_names.map(name => "other/{name}"))
     write_file("elsewhere", "mine too")
     main_host().run_function(() => file_details.chmod("kept/note", 0o444))
     for index, name in result_names {
       match targets[index] {
-        some(target) => make_link(name, target.path(name))
+        some(target) => make_link(name, target.path())
         none => write_file("kept/{name}", "the earlier {name}")
       }
     }
@@ -374,6 +380,20 @@ test "wherever the three names lead, a save changes just them, or nothing if it 
       expect saved_links() == links
     }
   })
+}
+
+test "a save replaces a link of any kind, or leaves it if it fails" with scenarios {
+  set_time_limit(120s)
+  target = some(each(Target.all))
+  expect_only_three_names_change([target, target, target], has_room: each(true, false))
+}
+
+test "wherever the three names lead, a save changes just them, or nothing if it fails" (
+  targets: [Target?; 3],
+  has_room: Bool,
+) with scenarios {
+  set_time_limit(120s)
+  expect_only_three_names_change(targets, has_room)
 }
 
 test "a link is replaced wherever the system would allow it" with scenarios {
