@@ -1,9 +1,9 @@
 # shrink-terrain
 
 Finds a small terrain that makes a drainage routine fail. It generates terrains from layered noise,
-in whole millimetres, until one breaks a property. It then drops octaves and narrows the window. After
-that it flattens single cells and cuts out whole rows and columns, by turns, until neither helps. A
-step is only kept if the property still fails, and a cut only if it also obeys
+in whole millimetres, until one breaks a property. It then drops the finest octaves and narrows the
+window. After that it flattens single cells and cuts out whole rows and columns, by turns, until
+neither helps. A step is only kept if the property still fails, and a cut only if it also obeys
 [the basin rule](#whats-proved-and-whats-tested). The property is one that's built in, or a command
 that checks [your own routine](#checking-your-own-routine).
 
@@ -49,7 +49,8 @@ varies.
 
 A terrain may have at most 25,000,000 cells, counted as width times height, and both commands refuse
 a larger one. At 5,000 x 5,000, a search that finds a failure takes from 10 seconds to a minute, and
-up to 1.8 GB of memory. A tall, thin terrain of as many cells takes up to 2.4 GB.
+up to 1.8 GB of memory. A tall, thin terrain of as many cells takes up to 2.4 GB. A side may have up to
+10,000,000 cells, the noise up to 32 octaves, and heights are from 0 to 10,000 mm.
 
 ## Checking your own routine
 
@@ -153,8 +154,8 @@ Water can move to any of a cell's eight neighbours, and leaves the terrain at it
 
 To build in another property, add a case to `Property` in src/drainage.stet, and list the cells
 that it gets wrong in `faulty_cells`. Then `stet build` makes tmp/main, which can search with it.
-Your routine has to cope with terrains as small as 1 x 1, since a panic ends the search and saves
-nothing. The search and the shrinker themselves, `find` and `shrink_by_property` in src/shrink.stet,
+Your routine has to cope with terrains as small as 1 x 1, since a panic ends the search with exit code
+101 and saves nothing. The search and the shrinker themselves, `find` and `shrink_by_property` in src/shrink.stet,
 take any `readonly fn(Terrain) -> Bool`.
 
 `stet release` also runs the tests and the proofs. Before it will pass, give your case a plain
