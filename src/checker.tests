@@ -294,6 +294,7 @@ test "find refuses options that don't go together, and a terrain that's too larg
   (options, complaint) = each(
     ("--check mine --property raise-pits", "--property"),
     ("--timeout 10000", "--timeout"),
+    ("--timeout 500", "--timeout needs --check"),
     ("--property flood --timeout 5", "--timeout"),
     ("--check mine --timeout 0", "--timeout"),
     ("--check mine --width 5001 --height 5000", "25,000,000"),

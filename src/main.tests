@@ -82,9 +82,11 @@ test "the options choose the property and the terrains" with scenarios {
   with_tool(() => {
     found =
       run_command("find --property flood-downhill --seed 40 --width 20 --height 9 --octaves 6")
-    expect found.stderr.starts_with(
-      "Seed 40 breaks flood-downhill with 20 x 9 cells and 6 octaves."
-    )
+    expect found == CommandResult {
+      stdout: "1235 1235 1235\n1235 1235 1235\n1235 1235 1235\n",
+      stderr: "Seed 40 breaks flood-downhill with 20 x 9 cells and 6 octaves.\n"
+        + "Shrunk in 15 steps to 3 x 3 cells and 3 octaves.\n",
+    }
   })
 }
 
@@ -94,8 +96,10 @@ test "the search goes on past seeds that hold, and from the largest to 0" with s
   with_tool(() => {
     expect run_command("{search} --tries 10")
       == CommandResult { exit_code: 1, stderr: "raise-pits held for 10 terrains.\n" }
-    expect run_command("{search} --tries 11").stderr
-      .starts_with("Seed 9 breaks raise-pits with 4 x 4 cells and 5 octaves.")
+    found = run_command("{search} --tries 11")
+    expect found.exit_code == 0
+    expect found.stdout == "5968 5968 5968 5968\n5968 5783 5783 5968\n5968 5968 5968 5968\n"
+    expect found.stderr.starts_with("Seed 9 breaks raise-pits with 4 x 4 cells and 5 octaves.")
   })
 }
 
@@ -491,6 +495,29 @@ test "replay refuses a step that breaks a rule" with scenarios {
     expect replay_text(recipe(step)) == CommandResult {
       exit_code: 2,
       stderr: "shrink-terrain: step 1 isn't allowed on the terrain before it\n",
+    }
+  })
+}
+
+test "replay refuses to raise a cell" with scenarios {
+  step = `{"flatten":{"cell":{"x":0,"y":0},"toward":"east"}}`
+  with_tool(() => {
+    expect replay_text(kept_steps.replace("[]", "[{step}]")) == CommandResult {
+      exit_code: 2,
+      stderr: "shrink-terrain: step 1 isn't allowed on the terrain before it\n",
+    }
+  })
+}
+
+test "replay drops octaves, narrows the window and cuts a row" with scenarios {
+  contents = `{"failure":"timed-out",`
+    + `"start":{"seed":9,"octaves":4,"window":{"x":0,"y":0,"width":8,"height":8}},`
+    + `"steps":[{"keep-octaves":2},{"narrow":{"x":2,"y":1,"width":3,"height":3}},{"cut-row":0}]}`
+  with_tool(() => {
+    expect replay_text(contents) == CommandResult {
+      stdout: "7175 7035 6805\n7523 7361 7095\n",
+      stderr: "This terrain was recorded as breaking the check (timed out), "
+        + "and wasn't checked again.\n",
     }
   })
 }

@@ -96,6 +96,11 @@ expect_text err 'Shrunk in 7 steps to 3 x 1 cells and 1 octave'
 expect_exit 0 "$PROGRAM" replay counterexample/steps.json
 diff out counterexample/grid.txt
 
+# A failure that takes two cells shrinks to two.
+expect_exit 0 "$PROGRAM" find --check 'test $(wc -w) -lt 2' --seed 12 --width 5 --height 3 --octaves 2
+printf '5097\n5097\n' | diff - out
+expect_text err 'Shrunk in 6 steps to 1 x 2 cells and 1 octave.'
+
 expect_exit 0 "$PROGRAM" find --check 'sleep 30; true' --timeout 300 \
   --seed 7 --width 2 --height 1 --octaves 1
 echo 9609 | diff - out
