@@ -1,23 +1,15 @@
 // Follows each basin of a shrunk terrain back to the one that flattening started from. The shrinker
 // only judges one step at a time, and this shows what that adds up to. Only claims use it.
-import ./basins { is_alike, is_left_within, only_trims_basins }
+import ./basins {
+  Floor, has_no_new_basin, has_no_new_minimum, is_alike, is_basin, is_floor, is_left_within,
+  is_within, only_trims_basins, overlap, touches,
+}
 import ./cut { place_after }
-import ./flatten { Floor, has_no_new_basin, is_floor, is_within, touches }
 import ./noise { Source }
 import ./steps { Step, Trail, cuts_only_trim, outcome }
 import ./terrain { Cell, Terrain }
 
 part proofs/lineage
-
-// The floor of one basin, and not of several that happen to be level with each other.
-spec fn is_basin(terrain: Terrain, floor: Floor) -> Bool {
-  is_floor(terrain, floor) and every cell in floor.cells { is_alike(terrain, cell, floor.cells[0]) }
-}
-
-// Two basins of one terrain are the same if they share a cell.
-spec fn overlap(a: Floor, b: Floor) -> Bool {
-  any cell in a.cells { b.cells.has(cell) }
-}
 
 // The step leaves some of `earlier`, and all that it leaves is part of `basin`.
 spec fn turns_into(earlier: Floor, step: Step, basin: Floor) -> Bool {
@@ -73,6 +65,29 @@ pub proof fn no_two_basins_go_back_to_one(start: Source, steps: [Step], a: Linea
       stays_in_one_piece(
         before.terrain, last, previous_a.latest, previous_b.latest, a.latest, b.latest,
       )
+    }
+  }
+}
+
+// The terrain that the steps end with has no local minimum or basin that was lacking before any
+// one of the flattenings since their last cut.
+pub proof fn flattening_adds_no_basin(start: Source, steps: [Step], count: Size) {
+  require count < steps.size and steps[count] is :flatten(_)
+  require every later in count..steps.size { steps[later].cut() is none }
+  claim if outcome(start, steps) is some(last) {
+    last.is_edited
+      and outcome(start, steps[..count]) is some(original)
+      and has_no_new_minimum(original.terrain, last.terrain)
+      and has_no_new_basin(original.terrain, last.terrain)
+  }
+
+  if count < steps.size - 1 {
+    earlier = steps[..steps.size - 1]
+    flattening_adds_no_basin(start, earlier, count)
+    if outcome(start, steps[..count]) is some(original)
+        and outcome(start, earlier) is some(previous)
+        and outcome(start, steps) is some(last) {
+      no_new_basin_carries_over(original.terrain, previous.terrain, last.terrain)
     }
   }
 }

@@ -1,8 +1,8 @@
 // Searches for a terrain that breaks a property or fails a checker, and shrinks it. A claim that
 // calls `holds` only covers callbacks that reach nothing outside, so it says nothing of a checker.
-import ./basins { adds_basin }
 import ./checker { Checker, Failure, has_just_failed }
 import ./flatten { can_flatten }
+import ./floors { adds_basin }
 import ./noise { Source, Window }
 import ./smallest {
   holds_on, is_lost_by, is_one_strip_less, is_smallest, needs_its_height, needs_its_lines,

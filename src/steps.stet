@@ -1,11 +1,8 @@
 // The steps that shrink a terrain, and the record of them that lets it be made again.
 import json { Json }
-import ./basins { only_trims_basins }
+import ./basins { has_no_new_basin, has_no_new_minimum, only_trims_basins }
 import ./cut { Cut, can_cut, cut_out, is_cut }
-import ./flatten {
-  can_flatten, flattened, has_no_new_basin, has_no_new_minimum, is_flattening,
-  no_new_basin_carries_over,
-}
+import ./flatten { can_flatten, flattened, is_flattening }
 import ./noise { Octaves, Source, Window }
 import ./terrain { Cell, Direction, Terrain }
 
@@ -125,29 +122,6 @@ fn Specimen.after_cut(self, cut: Cut) -> Specimen? {
 pub spec fn outcome(start: Source, steps: [Step]) -> Specimen? {
   last = steps.last() else return generated(start)
   (try outcome(start, steps[..steps.size - 1])).after(last)
-}
-
-// The terrain that the steps end with has no local minimum or basin that was lacking before any
-// one of the flattenings since their last cut.
-pub proof fn flattening_adds_no_basin(start: Source, steps: [Step], count: Size) {
-  require count < steps.size and steps[count] is :flatten(_)
-  require every later in count..steps.size { steps[later].cut() is none }
-  claim if outcome(start, steps) is some(last) {
-    last.is_edited
-      and outcome(start, steps[..count]) is some(original)
-      and has_no_new_minimum(original.terrain, last.terrain)
-      and has_no_new_basin(original.terrain, last.terrain)
-  }
-
-  if count < steps.size - 1 {
-    earlier = steps[..steps.size - 1]
-    flattening_adds_no_basin(start, earlier, count)
-    if outcome(start, steps[..count]) is some(original)
-        and outcome(start, earlier) is some(previous)
-        and outcome(start, steps) is some(last) {
-      no_new_basin_carries_over(original.terrain, previous.terrain, last.terrain)
-    }
-  }
 }
 
 // The result is none if `start` is too large, and a proof reads a call that panics as none.

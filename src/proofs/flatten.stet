@@ -37,9 +37,3 @@ proof fn holds_an_earlier_floor(
     prove is_floor(before, floor) and is_within(floor, floor)
   }
 }
-
-pub proof fn no_new_basin_carries_over(first: Terrain, second: Terrain, third: Terrain) {
-  claim if has_no_new_basin(first, second) and has_no_new_basin(second, third) {
-    has_no_new_basin(first, third)
-  }
-}

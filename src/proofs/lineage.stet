@@ -121,3 +121,9 @@ proof fn stays_in_one_piece(
   // They share a cell, so they have the same ones, and any that the step leaves is in both a and b.
   prove is_within(earlier_a, earlier_b)
 }
+
+proof fn no_new_basin_carries_over(first: Terrain, second: Terrain, third: Terrain) {
+  claim if has_no_new_basin(first, second) and has_no_new_basin(second, third) {
+    has_no_new_basin(first, third)
+  }
+}

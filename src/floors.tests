@@ -1,5 +1,5 @@
 import ./cut { can_cut, cut_out }
-import ./flatten { flattened }
+import ./flatten { can_flatten, flattened }
 import ./helpers { Patch, has_earlier_floors, plain_floors, sketch }
 
 fn cut_adds_basin(picture: Str, cut: Cut) -> Bool {
