@@ -8,8 +8,9 @@ pub spec fn touches(a: Cell, b: Cell) -> Bool {
   a != b and -1 <= a.x - b.x <= 1 and -1 <= a.y - b.y <= 1
 }
 
-// This counts out the cells around, since a trial run of a claim only samples an `every` over all
-// Cells. It could then miss a lower neighbour, and report a true claim as false.
+// The cell is lower than all of its neighbours. This counts them out, since a trial run of a claim
+// only samples an `every` over all Cells. It could then miss a lower neighbour, and report a true
+// claim as false.
 pub spec fn is_local_minimum(terrain: Terrain, cell: Cell) -> Bool {
   terrain.has(cell) and every x in cell.x - 1..=cell.x + 1 {
     every y in cell.y - 1..=cell.y + 1 {
@@ -57,9 +58,9 @@ pub spec fn is_within(inner: Floor, outer: Floor) -> Bool {
   every cell in inner.cells { outer.cells.has(cell) }
 }
 
-// Each basin in `after` holds the whole floor of one in `before`. So none is new, and none has been
-// split in two.
-pub spec fn has_no_new_basin(before: Terrain, after: Terrain) -> Bool {
+// The rule for flattening: each floor afterwards holds the whole of one from before. So no basin is
+// new, and none has been split in two.
+pub spec fn flattening_adds_no_basin(before: Terrain, after: Terrain) -> Bool {
   every floor: Floor {
     if is_floor(after, floor) {
       any earlier: Floor { is_floor(before, earlier) and is_within(earlier, floor) }
@@ -67,7 +68,8 @@ pub spec fn has_no_new_basin(before: Terrain, after: Terrain) -> Bool {
   }
 }
 
-pub spec fn has_no_new_minimum(before: Terrain, after: Terrain) -> Bool {
+// A cut has no such rule, since trimming a floor to one cell makes that a local minimum.
+pub spec fn flattening_adds_no_minimum(before: Terrain, after: Terrain) -> Bool {
   every cell: Cell {
     if is_local_minimum(after, cell) { is_local_minimum(before, cell) }
   }
@@ -81,9 +83,9 @@ pub spec fn is_left_within(earlier: Floor, cut: Cut, floor: Floor) -> Bool {
     }
 }
 
-// Each basin after the cut holds what's left of a floor from just before it. So a floor may have
-// been trimmed, but none is new, and none has been split in two.
-pub spec fn only_trims_basins(before: Terrain, cut: Cut, after: Terrain) -> Bool {
+// The rule for a cut: each floor afterwards holds what's left of one from just before. So a floor
+// may have been trimmed, but no basin is new, and none has been split in two.
+pub spec fn cut_adds_no_basin(before: Terrain, cut: Cut, after: Terrain) -> Bool {
   every floor: Floor {
     if is_floor(after, floor) {
       any earlier: Floor {

@@ -1,6 +1,8 @@
 // Brings a cell down to a neighbour's height. It then drains wherever that neighbour does, so no
 // basin appears. A cell is never raised, since that could dam the cells that drain through it.
-import ./basins { Floor, has_no_new_basin, has_no_new_minimum, is_floor, is_within, touches }
+import ./basins {
+  Floor, flattening_adds_no_basin, flattening_adds_no_minimum, is_floor, is_within, touches,
+}
 import ./terrain { Cell, Direction, Terrain }
 
 part proofs/flatten
@@ -31,8 +33,8 @@ pub fn flattened(terrain: Terrain, cell: Cell, toward: Direction) -> Terrain {
 
   claim is_flattening(terrain, result, cell, cell.neighbour(toward))
   claim result.volume() < terrain.volume()
-  claim has_no_new_minimum(terrain, result)
-  claim has_no_new_basin(terrain, result) by { keeps_basins(terrain, result, cell, toward) }
+  claim flattening_adds_no_minimum(terrain, result)
+  claim flattening_adds_no_basin(terrain, result) by { keeps_basins(terrain, result, cell, toward) }
 
   var after = copy terrain
   after.set(cell, terrain.at(cell.neighbour(toward)))

@@ -1,4 +1,5 @@
-import ./helpers { Patch, plain_floors, sketch }
+import ./helpers { Patch, sketch }
+import ./plain
 
 const middle = Cell { x: 1, y: 1 }
 
@@ -33,8 +34,6 @@ test "however many cells are flattened, each basin is one of the original's" (
     if can_flatten(terrain, cell, toward) { terrain = flattened(terrain, cell, toward) }
   }
 
-  before = plain_floors(original)
-  after = plain_floors(terrain)
-  expect after.size <= before.size
-  for floor in after { expect before.any(earlier => floor.has_all(earlier)) }
+  expect plain.floors(terrain).size <= plain.floors(original).size
+  expect plain.flattening_adds_no_basin(original, terrain)
 }

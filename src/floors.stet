@@ -1,11 +1,11 @@
 // Finds a terrain's floors, to say whether a cut adds a basin. Flattening can't add one, but a cut
 // can take away an outlet, or split a floor.
-import ./basins { Floor, is_alike, is_floor, is_left_within, is_within, only_trims_basins, touches }
+import ./basins { Floor, is_alike, is_floor, is_left_within, is_within, cut_adds_no_basin, touches }
 import ./cut { Cut, place_after }
 import ./terrain { Cell, Direction, Terrain }
 
-pub fn adds_basin(before: Terrain, cut: Cut, after: Terrain) -> Bool {
-  claim result == not only_trims_basins(before, cut, after)
+pub fn cut_adds_basin(before: Terrain, cut: Cut, after: Terrain) -> Bool {
+  claim result == not cut_adds_no_basin(before, cut, after)
 
   earlier_floors = floors(before)
   for flat in floors(after) {

@@ -1,4 +1,3 @@
-import ./cut { Cut }
 import ./terrain { Cell, Millimetres, Terrain }
 
 // Builds a terrain from rows of one-digit heights, as in "555/505/555".
@@ -15,51 +14,6 @@ pub data Patch { width: SmallSide, height: SmallSide, levels: [Level; 49] }
 
 pub fn Patch.terrain(self) -> Terrain {
   Terrain.filled_by(@width, @height, cell => @levels[cell.y * 7 + cell.x])
-}
-
-// Lists the floor of each basin. A cell is on one if its water can reach nothing lower.
-pub fn plain_floors(terrain: Terrain) -> List<Set<Cell>> {
-  var found = List<Set<Cell>>()
-  for start in terrain.cells() {
-    var wet: List<Cell> = [start], done = 0
-    while done < wet.size {
-      cell = wet[done]
-      done += 1
-      for next in terrain.cells() {
-        is_near = (next.x - cell.x).abs() <= 1 and (next.y - cell.y).abs() <= 1
-        if is_near and terrain.at(next) <= terrain.at(cell) { wet.push_unique(next) }
-      }
-    }
-
-    if wet.all(cell => terrain.at(cell) == terrain.at(start)) { found.push_unique(Set.of(wet)) }
-  }
-
-  found
-}
-
-// Says whether each floor afterwards holds the whole of one from before.
-pub fn has_whole_floors(before: Terrain, after: Terrain) -> Bool {
-  earlier_floors = plain_floors(before)
-  plain_floors(after).all(floor => earlier_floors.any(earlier => floor.has_all(earlier)))
-}
-
-// Says where a cell was before the cut.
-fn before_cut(cut: Cut, cell: Cell) -> Cell {
-  match cut {
-    :row(y) => Cell { ..cell, y: cell.y + Int(cell.y >= y) }
-    :column(x) => Cell { ..cell, x: cell.x + Int(cell.x >= x) }
-  }
-}
-
-// Says whether each floor after the cut holds all that's left, and at least one cell, of a floor
-// from before it.
-pub fn has_earlier_floors(before: Terrain, cut: Cut, after: Terrain) -> Bool {
-  left = Set.of(after.cells().map(cell => before_cut(cut, cell)))
-  remains = plain_floors(before).map(floor => floor.intersection(left))
-  plain_floors(after).all(floor => {
-    cells = Set.of(floor.map(cell => before_cut(cut, cell)))
-    remains.any(earlier => not earlier.is_empty() and cells.has_all(earlier))
-  })
 }
 
 // Reads a grid's text back.

@@ -1,12 +1,13 @@
-// Follows each basin of a shrunk terrain back to the one that flattening started from. The shrinker
-// only judges one step at a time, and this shows what that adds up to. Only claims use it.
+// The rules in basins.stet are about one step at a time, and this shows what they add up to. It
+// follows each basin of a shrunk terrain back to the one that flattening started from. Only claims
+// use it.
 import ./basins {
-  Floor, has_no_new_basin, has_no_new_minimum, is_alike, is_basin, is_floor, is_left_within,
-  is_within, only_trims_basins, overlap, touches,
+  Floor, flattening_adds_no_basin, flattening_adds_no_minimum, is_alike, is_basin, is_floor,
+  is_left_within, is_within, cut_adds_no_basin, overlap, touches,
 }
 import ./cut { place_after }
 import ./noise { Source }
-import ./steps { Step, Trail, cuts_only_trim, outcome }
+import ./steps { Step, Trail, each_cut_adds_no_basin, outcome }
 import ./terrain { Cell, Terrain }
 
 part proofs/lineage
@@ -71,23 +72,23 @@ pub proof fn no_two_basins_go_back_to_one(start: Source, steps: [Step], a: Linea
 
 // The terrain that the steps end with has no local minimum or basin that was lacking before any
 // one of the flattenings since their last cut.
-pub proof fn flattening_adds_no_basin(start: Source, steps: [Step], count: Size) {
+pub proof fn flattenings_in_a_row_add_no_basin(start: Source, steps: [Step], count: Size) {
   require count < steps.size and steps[count] is :flatten(_)
   require every later in count..steps.size { steps[later].cut() is none }
   claim if outcome(start, steps) is some(last) {
     last.is_edited
       and outcome(start, steps[..count]) is some(original)
-      and has_no_new_minimum(original.terrain, last.terrain)
-      and has_no_new_basin(original.terrain, last.terrain)
+      and flattening_adds_no_minimum(original.terrain, last.terrain)
+      and flattening_adds_no_basin(original.terrain, last.terrain)
   }
 
   if count < steps.size - 1 {
     earlier = steps[..steps.size - 1]
-    flattening_adds_no_basin(start, earlier, count)
+    flattenings_in_a_row_add_no_basin(start, earlier, count)
     if outcome(start, steps[..count]) is some(original)
         and outcome(start, earlier) is some(previous)
         and outcome(start, steps) is some(last) {
-      no_new_basin_carries_over(original.terrain, previous.terrain, last.terrain)
+      flattening_rule_carries_over(original.terrain, previous.terrain, last.terrain)
     }
   }
 }

@@ -1,7 +1,9 @@
-// Slow, plain versions of the four properties, from their descriptions in README.md. They work on
-// bare rows of heights and call none of the program's code, so that they can't share its mistakes.
+// Slow, plain versions of the four properties and of the rules on basins, from their descriptions
+// in README.md. So that they can't share the program's mistakes, the properties work on bare rows
+// of heights, and the rules call its code only to read a terrain.
+import ./cut { Cut }
 import ./drainage { Property }
-import ./terrain { Cell, Terrain }
+import ./terrain { Cell, Direction, Terrain }
 
 pub type Grid = List<List<Int>>
 
@@ -100,4 +102,57 @@ fn stranded(grid: Grid, least_drop: Int) -> List<Cell> {
     if still_stuck == stuck { return stuck }
     stuck = still_stuck
   }
+}
+
+// Lists the cells that are lower than all of their neighbours.
+pub fn local_minima(terrain: Terrain) -> List<Cell> {
+  terrain.cells().filter(cell => {
+    neighbours = Direction.all.map(way => cell.neighbour(way)).filter(other => terrain.has(other))
+    neighbours.all(other => terrain.at(other) > terrain.at(cell))
+  })
+}
+
+// Lists the floor of each basin. A cell is on one if its water can reach nothing lower.
+pub fn floors(terrain: Terrain) -> List<Set<Cell>> {
+  var found = List<Set<Cell>>()
+  for start in terrain.cells() {
+    var wet: List<Cell> = [start], done = 0
+    while done < wet.size {
+      cell = wet[done]
+      done += 1
+      for next in terrain.cells() {
+        is_near = (next.x - cell.x).abs() <= 1 and (next.y - cell.y).abs() <= 1
+        if is_near and terrain.at(next) <= terrain.at(cell) { wet.push_unique(next) }
+      }
+    }
+
+    if wet.all(cell => terrain.at(cell) == terrain.at(start)) { found.push_unique(Set.of(wet)) }
+  }
+
+  found
+}
+
+// Says whether each floor afterwards holds the whole of one from before.
+pub fn flattening_adds_no_basin(before: Terrain, after: Terrain) -> Bool {
+  earlier_floors = floors(before)
+  floors(after).all(floor => earlier_floors.any(earlier => floor.has_all(earlier)))
+}
+
+// Says where a cell was before the cut.
+fn before_cut(cut: Cut, cell: Cell) -> Cell {
+  match cut {
+    :row(y) => Cell { ..cell, y: cell.y + Int(cell.y >= y) }
+    :column(x) => Cell { ..cell, x: cell.x + Int(cell.x >= x) }
+  }
+}
+
+// Says whether each floor after the cut holds all that's left, and at least one cell, of a floor
+// from before it.
+pub fn cut_adds_no_basin(before: Terrain, cut: Cut, after: Terrain) -> Bool {
+  left = Set.of(after.cells().map(cell => before_cut(cut, cell)))
+  remains = floors(before).map(floor => floor.intersection(left))
+  floors(after).all(floor => {
+    cells = Set.of(floor.map(cell => before_cut(cut, cell)))
+    remains.any(earlier => not earlier.is_empty() and cells.has_all(earlier))
+  })
 }

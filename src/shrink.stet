@@ -2,7 +2,7 @@
 // calls `holds` only covers callbacks that reach nothing outside, so it says nothing of a checker.
 import ./checker { Checker, Failure, has_just_failed }
 import ./flatten { can_flatten }
-import ./floors { adds_basin }
+import ./floors { cut_adds_basin }
 import ./noise { Source, Window }
 import ./smallest {
   holds_on, is_lost_by, is_one_strip_less, is_smallest, needs_its_height, needs_its_lines,
@@ -176,7 +176,7 @@ fn try_steps<E>(edit trail: Trail, steps: [Step], holds: fn(Terrain) -> Bool fai
 
   for step in steps {
     next = trail.specimen.after(step) else continue
-    if step.cut() is some(cut) and adds_basin(trail.specimen.terrain, cut, next.terrain) {
+    if step.cut() is some(cut) and cut_adds_basin(trail.specimen.terrain, cut, next.terrain) {
       continue
     }
 

@@ -1,6 +1,6 @@
 import random
 import ./drainage { Property }
-import ./helpers { has_earlier_floors, has_whole_floors, plain_floors, sketch }
+import ./helpers { sketch }
 import ./plain
 import ./steps { Specimen, replay }
 
@@ -109,16 +109,9 @@ fn breaks(property: Property, terrain: Terrain) -> Bool {
   not plain.faulty_cells(property, plain.grid_of(terrain)).is_empty()
 }
 
-// The cells that are lower than all of their neighbours.
-fn pits(terrain: Terrain) -> List<Cell> {
-  terrain.cells().filter(cell => {
-    around = Direction.all.map(way => cell.neighbour(way)).filter(other => terrain.has(other))
-    around.all(other => terrain.at(other) > terrain.at(cell))
-  })
-}
-
 fn expect_only_flattened(before: Terrain, after: Terrain) {
-  expect has_whole_floors(before, after) and Set.of(pits(before)).has_all(Set.of(pits(after)))
+  expect plain.flattening_adds_no_basin(before, after)
+  expect Set.of(plain.local_minima(before)).has_all(Set.of(plain.local_minima(after)))
 }
 
 // The plain search for floors is slow, so the flattenings between two cuts are judged together.
@@ -129,7 +122,7 @@ fn expect_no_added_basin(trail: Trail) {
     next = specimen.after(step) else panic("a forbidden step was kept")
     if step.cut() is some(cut) {
       expect_only_flattened(last_cut, specimen.terrain)
-      expect has_earlier_floors(specimen.terrain, cut, next.terrain)
+      expect plain.cut_adds_no_basin(specimen.terrain, cut, next.terrain)
       last_cut = next.terrain
     }
 
@@ -137,7 +130,7 @@ fn expect_no_added_basin(trail: Trail) {
   }
 
   expect_only_flattened(last_cut, specimen.terrain)
-  expect plain_floors(specimen.terrain).size <= plain_floors(original).size
+  expect plain.floors(specimen.terrain).size <= plain.floors(original).size
 }
 
 // Lists the cuts that leave some cells, in the order that they're to be tried.
@@ -159,7 +152,7 @@ fn first_good_cut(specimen: Specimen, holds: readonly fn(Terrain) -> Bool) -> St
   possible_cuts(specimen.terrain).first_where(step => {
     next = specimen.after(step) else panic("a possible cut was refused")
     cut = step.cut() else panic("not a cut")
-    not holds(next.terrain) and has_earlier_floors(specimen.terrain, cut, next.terrain)
+    not holds(next.terrain) and plain.cut_adds_no_basin(specimen.terrain, cut, next.terrain)
   })
 }
 

@@ -1,6 +1,6 @@
 // What it means for a counterexample to be as small as the shrinker can make it. Only claims use
 // this.
-import ./basins { only_trims_basins }
+import ./basins { cut_adds_no_basin }
 import ./noise { Source, Window }
 import ./steps { Flattening, Specimen, Step, is_allowed }
 import ./terrain { Cell, Direction, Terrain }
@@ -42,7 +42,7 @@ pub spec fn is_lost_by(
   if is_allowed(step, specimen) {
     specimen.after(step) is some(next)
       and (holds(next.terrain)
-        or (step.cut() is some(cut) and not only_trims_basins(specimen.terrain, cut, next.terrain)))
+        or (step.cut() is some(cut) and not cut_adds_no_basin(specimen.terrain, cut, next.terrain)))
   }
 }
 

@@ -1,6 +1,6 @@
 // The steps that shrink a terrain, and the record of them that lets it be made again.
 import json { Json }
-import ./basins { has_no_new_basin, has_no_new_minimum, only_trims_basins }
+import ./basins { flattening_adds_no_basin, flattening_adds_no_minimum, cut_adds_no_basin }
 import ./cut { Cut, can_cut, cut_out, is_cut }
 import ./flatten { can_flatten, flattened, is_flattening }
 import ./noise { Octaves, Source, Window }
@@ -73,8 +73,8 @@ pub fn Specimen.after(self, step: Step) -> Specimen? {
   claim if result is some(next) { is_no_larger(next, self) }
   claim if result is some(next) and step is :flatten(move) {
     is_flattening(@terrain, next.terrain, move.cell, move.cell.neighbour(move.toward))
-      and has_no_new_minimum(@terrain, next.terrain)
-      and has_no_new_basin(@terrain, next.terrain)
+      and flattening_adds_no_minimum(@terrain, next.terrain)
+      and flattening_adds_no_basin(@terrain, next.terrain)
   }
 
   claim if result is some(next) and step is :cut_row(y) { is_cut(@terrain, next.terrain, :row(y)) }
@@ -130,14 +130,14 @@ pub fn generated(start: Source) -> Specimen? {
 }
 
 // None of the cuts among these steps adds a basin to the terrain just before it.
-pub spec fn cuts_only_trim(start: Source, steps: [Step]) -> Bool {
+pub spec fn each_cut_adds_no_basin(start: Source, steps: [Step]) -> Bool {
   last = steps.last() else return true
   earlier = steps[..steps.size - 1]
-  cuts_only_trim(start, earlier)
+  each_cut_adds_no_basin(start, earlier)
     and if last.cut() is some(cut) {
       outcome(start, earlier) is some(before)
         and before.after(last) is some(next)
-        and only_trims_basins(before.terrain, cut, next.terrain)
+        and cut_adds_no_basin(before.terrain, cut, next.terrain)
     }
 }
 
@@ -148,7 +148,7 @@ pub type Trail {
   pub readonly specimen: Specimen,
 }
   claim outcome(@start, @steps) == @specimen
-  claim cuts_only_trim(@start, @steps)
+  claim each_cut_adds_no_basin(@start, @steps)
 
 pub fn Trail.new(start: Source) -> Trail {
   proved require start.fits()
@@ -161,7 +161,7 @@ pub fn Trail.new(start: Source) -> Trail {
 pub fn Trail.record(edit self, step: Step, take next: Specimen) {
   proved require @specimen.after(step) == next
   proved require if step.cut() is some(cut) {
-    only_trims_basins(@specimen.terrain, cut, next.terrain)
+    cut_adds_no_basin(@specimen.terrain, cut, next.terrain)
   }
 
   claim @start == old @start and @steps == old @steps + [step] and @specimen == old next

@@ -4,7 +4,7 @@ part of flatten
 proof fn keeps_basins(before: Terrain, after: Terrain, cell: Cell, toward: Direction) {
   require can_flatten(before, cell, toward)
   require is_flattening(before, after, cell, cell.neighbour(toward))
-  claim has_no_new_basin(before, after)
+  claim flattening_adds_no_basin(before, after)
 
   prove every floor: Floor {
     if is_floor(after, floor) {

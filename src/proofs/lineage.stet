@@ -10,7 +10,7 @@ spec fn leads_to(start: Source, steps: [Step], lineage: Lineage, basin: Floor) -
 }
 
 proof fn has_a_lineage(start: Source, steps: [Step], basin: Floor) {
-  require cuts_only_trim(start, steps)
+  require each_cut_adds_no_basin(start, steps)
   require outcome(start, steps) is some(specimen) and is_basin(specimen.terrain, basin)
   claim any lineage: Lineage { leads_to(start, steps, lineage, basin) }
 
@@ -55,9 +55,9 @@ proof fn lineage_grows(start: Source, steps: [Step], previous: Lineage, basin: F
 proof fn comes_from_a_basin(before: Terrain, step: Step, after: Terrain, basin: Floor) {
   require is_floor(after, basin)
   require if step.cut() is some(cut) {
-    only_trims_basins(before, cut, after)
+    cut_adds_no_basin(before, cut, after)
   } else {
-    has_no_new_basin(before, after)
+    flattening_adds_no_basin(before, after)
   }
 
   claim any earlier: Floor {
@@ -122,8 +122,8 @@ proof fn stays_in_one_piece(
   prove is_within(earlier_a, earlier_b)
 }
 
-proof fn no_new_basin_carries_over(first: Terrain, second: Terrain, third: Terrain) {
-  claim if has_no_new_basin(first, second) and has_no_new_basin(second, third) {
-    has_no_new_basin(first, third)
+proof fn flattening_rule_carries_over(first: Terrain, second: Terrain, third: Terrain) {
+  claim if flattening_adds_no_basin(first, second) and flattening_adds_no_basin(second, third) {
+    flattening_adds_no_basin(first, third)
   }
 }
