@@ -155,7 +155,7 @@ Water can move to any of a cell's eight neighbours, and leaves the terrain at it
 To build in another property, add a case to `Property` in src/drainage.stet, and list the cells
 that it gets wrong in `faulty_cells`. Then `stet build` makes tmp/main, which can search with it.
 Your routine has to cope with terrains as small as 1 x 1, since a panic ends the search with exit code
-101 and saves nothing. The search and the shrinker themselves, `find` and `shrink_by_property` in src/shrink.stet,
+101 and saves nothing. The search and the shrinker themselves, `search.by_property` and `shrink.by_property`,
 take any `readonly fn(Terrain) -> Bool`.
 
 `stet release` also runs the tests and the proofs. Before it will pass, give your case a plain

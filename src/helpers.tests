@@ -1,9 +1,14 @@
+import ./noise { Source, Window }
 import ./terrain { Cell, Millimetres, Terrain }
 
 // Builds a terrain from rows of one-digit heights, as in "555/505/555".
 pub fn sketch(picture: Str) -> Terrain {
   rows = picture.split('/').list()
   Terrain.filled_by(rows[0].size, rows.size, cell => Int(rows[cell.y][cell.x] - '0'))
+}
+
+pub fn source(seed: u64, octaves: Int = 5, width: Int = 16, height: Int = 16) -> Source {
+  Source { seed, octaves, window: Window { width, height } }
 }
 
 type SmallSide = Int where 1 <= it <= 7

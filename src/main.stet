@@ -7,6 +7,7 @@ import ./drainage { Property }
 import ./marks { Marks }
 import ./noise { Octaves, Source, Window }
 import ./saved { Broken }
+import ./search
 import ./shrink
 import ./smallest
 import ./steps { Specimen, Trail }
@@ -62,7 +63,7 @@ claim never uses programs except [Checker.check]
 claim before Checker.check(checker, _, _) {
   any cli.read<Command>(_, _, _, _, _) returned command {
     match command {
-      :find(search) => search.check == checker.command
+      :find(options) => options.check == checker.command
       :replay(_, recheck) => recheck.check == checker.command
     }
   }
@@ -73,12 +74,12 @@ fn checker_for(command: Str, timeout: Milliseconds?) -> Checker {
 }
 
 // The first terrain that the options ask for.
-spec fn requested(search: Search) -> Source {
-  window = Window { x: 0, y: 0, width: search.width, height: search.height }
-  Source { seed: search.seed, octaves: search.octaves, window }
+spec fn requested(options: Search) -> Source {
+  window = Window { x: 0, y: 0, width: options.width, height: options.height }
+  Source { seed: options.seed, octaves: options.octaves, window }
 }
 
-spec fn chosen(search: Search) -> Property { search.property else :raise_pits }
+spec fn chosen(options: Search) -> Property { options.property else :raise_pits }
 
 // Many programs exit with 1 or 2 when they can't do their job at all, whatever the grid.
 spec fn is_suspect(terrain: Terrain, failure: Failure) -> Bool {
@@ -93,34 +94,37 @@ fn Search.folder(self) -> Path {
   if @out is some(named) { named.path() } else { "counterexample" }
 }
 
-fn find(search: Search) -> u8 {
+fn find(options: Search) -> u8 {
   // What's saved was shrunk from the first terrain that breaks the chosen property, and breaks it.
   claim before saved.save(_, broken, trail, _) {
     broken is :property(named)
-      and named == chosen(search)
-      and shrink.is_first_failure(
+      and named == chosen(options)
+      and search.is_first_failure(
         trail.start,
-        requested(search),
-        search.tries,
+        requested(options),
+        options.tries,
         terrain => named.holds(terrain),
       )
-      and shrink.fails_throughout(trail, terrain => named.holds(terrain))
+      and steps.fails_throughout(trail, terrain => named.holds(terrain))
       and not named.holds(trail.specimen.terrain)
       and smallest.is_smallest(trail.specimen, terrain => named.holds(terrain))
   }
 
   // The seed is shown before any step is tried, so that it's known however the run ends.
-  claim never uses Specimen.after except [shrink.shrink_by_property]
-  claim before shrink.shrink_by_property(trail, _) {
-    io.print_error(seed_line(:property(chosen(search)), trail.start)) called
+  claim never uses Specimen.after except [shrink.by_property]
+  claim before shrink.by_property(trail, _) {
+    io.print_error(seed_line(:property(chosen(options)), trail.start)) called
   }
 
   // The whole summary is shown even if the save fails.
   claim before saved.save(_, broken, trail, _) { has_shown_summary(broken, trail) }
 
   // A size that's over the limit is refused, with no search, no files and no grid.
-  claim if search.width * search.height > 25_000_000 {
-    fails and shrink.find never called and saved.save never called and io.write_stdout never called
+  claim if options.width * options.height > 25_000_000 {
+    fails
+      and search.by_property never called
+      and saved.save never called
+      and io.write_stdout never called
   }
 
   // It only ends without saving if the property held for every seed, and then it exits with 1.
@@ -128,34 +132,34 @@ fn find(search: Search) -> u8 {
   claim if succeeds and result != 0 {
     result == 1
       and saved.save never called
-      and shrink.holds_for_seeds(
-        requested(search),
-        search.tries,
-        terrain => chosen(search).holds(terrain),
+      and search.holds_for_seeds(
+        requested(options),
+        options.tries,
+        terrain => chosen(options).holds(terrain),
       )
   }
 
-  property = search.property else :raise_pits
-  first = search.first_source()
+  property = options.property else :raise_pits
+  first = options.first_source()
   first.check_size()
-  var trail = shrink.find(first, search.tries, terrain => property.holds(terrain))
-    else return report_held(property.label(), search.tries)
+  var trail = search.by_property(first, options.tries, terrain => property.holds(terrain))
+    else return report_held(property.label(), options.tries)
 
   io.print_error(seed_line(:property(property), trail.start))
-  shrink.shrink_by_property(edit trail, terrain => property.holds(terrain))
+  shrink.by_property(edit trail, terrain => property.holds(terrain))
   io.print_error(shrunk_line(trail))
   terrain = trail.specimen.terrain
-  saved.save(search.folder(), :property(property), trail, Set.of(property.faulty_cells(terrain)))
+  saved.save(options.folder(), :property(property), trail, Set.of(property.faulty_cells(terrain)))
   io.write_stdout(terrain.grid_text())
   0
 }
 
-fn find_by_check(search: Search, checker: Checker) -> u8 {
+fn find_by_check(options: Search, checker: Checker) -> u8 {
   // What's shrunk is what the search found, with its kind of failure.
-  claim before shrink.shrink_by_check(trail, _, failure) {
-    any shrink.find_by_check(first, tries, _) returned some((found, kind)) {
-      first == requested(search)
-        and tries == search.tries
+  claim before shrink.by_check(trail, _, failure) {
+    any search.by_check(first, tries, _) returned some((found, kind)) {
+      first == requested(options)
+        and tries == options.tries
         and identical(found, trail)
         and kind == failure
     }
@@ -165,15 +169,15 @@ fn find_by_check(search: Search, checker: Checker) -> u8 {
   claim before saved.save(_, broken, trail, _) {
     broken is :check(failure)
       and has_just_failed(trail.specimen.terrain, failure)
-      and (after shrink.shrink_by_check returned _ { Checker.check called })
-      and last shrink.shrink_by_check(shrunk, _, kind) returned _
+      and (after shrink.by_check returned _ { Checker.check called })
+      and last shrink.by_check(shrunk, _, kind) returned _
       and identical(shrunk, trail)
       and kind == failure
   }
 
   // The seed is shown before any step is tried, so that it's known however the run ends.
-  claim never uses Specimen.after except [shrink.shrink_by_check]
-  claim before shrink.shrink_by_check(trail, _, failure) {
+  claim never uses Specimen.after except [shrink.by_check]
+  claim before shrink.by_check(trail, _, failure) {
     io.print_error(seed_line(:check(failure), trail.start)) called
   }
 
@@ -190,29 +194,29 @@ fn find_by_check(search: Search, checker: Checker) -> u8 {
   }
 
   claim if succeeds {
-    after shrink.find_by_check returned some(_) { shrink.shrink_by_check returned _ }
+    after search.by_check returned some(_) { shrink.by_check returned _ }
   }
 
   claim if succeeds and result != 0 {
-    every shrink.shrink_by_check(trail, _, failure) returned _ {
+    every shrink.by_check(trail, _, failure) returned _ {
       terrain = trail.specimen.terrain
       result == 2 and (is_suspect(terrain, failure) or not has_just_failed(terrain, failure))
     }
   }
 
   // A size that's over the limit is refused, with no check and no files.
-  claim if search.width * search.height > 25_000_000 {
+  claim if options.width * options.height > 25_000_000 {
     fails and Checker.check never called and saved.save never called
   }
 
-  first = search.first_source()
+  first = options.first_source()
   first.check_size()
-  (found, failure) = shrink.find_by_check(first, search.tries, checker)
-    else return report_held("The check", search.tries)
+  (found, failure) = search.by_check(first, options.tries, checker)
+    else return report_held("The check", options.tries)
 
   io.print_error(seed_line(:check(failure), found.start))
   var trail = found
-  shrink.shrink_by_check(edit trail, checker, failure)
+  shrink.by_check(edit trail, checker, failure)
 
   terrain = trail.specimen.terrain
   var marks = Marks(terrain.width, terrain.height)
@@ -230,7 +234,7 @@ fn find_by_check(search: Search, checker: Checker) -> u8 {
     )
   }
 
-  saved.save(search.folder(), :check(failure), trail, marks.finish())
+  saved.save(options.folder(), :check(failure), trail, marks.finish())
   io.write_stdout(terrain.grid_text())
   0
 }
@@ -301,9 +305,9 @@ fn show_errors(errors: [u8]) {
 fn main() -> u8 {
   command = cli.read<Command>("shrink-terrain") catch e { return cli.report(e) }
   match command {
-    :find(search) => match search.check {
-      some(line) => find_by_check(search, checker_for(line, search.timeout))
-      none => find(search)
+    :find(options) => match options.check {
+      some(line) => find_by_check(options, checker_for(line, options.timeout))
+      none => find(options)
     }
     :replay(file, recheck) => replay(file.path(), recheck)
   } catch e {

@@ -64,6 +64,11 @@ pub fn Source.ground(self) -> Terrain? {
   if @fits() { @generate() } else { none }
 }
 
+// The property holds on this source's terrain, before any flattening.
+pub spec fn holds_on(source: Source, holds: readonly fn(Terrain) -> Bool) -> Bool {
+  source.ground() is some(terrain) and holds(terrain)
+}
+
 // Samples the middle of the cell.
 fn elevation(noise: perlin.Noise, cell: Cell) -> Millimetres {
   fraction = (noise.sample(F64(cell.x) + 0.5, F64(cell.y) + 0.5) + 1.0) / 2.0

@@ -1,65 +1,19 @@
-// Searches for a terrain that breaks a property or fails a checker, and shrinks it. A claim that
-// calls `holds` only covers callbacks that reach nothing outside, so it says nothing of a checker.
+// Shrinks a terrain that breaks a property or fails a checker. As in search.stet, a claim that
+// calls `holds` says nothing of a checker.
 import ./checker { Checker, Failure, has_just_failed }
 import ./flatten { can_flatten }
 import ./floors { cut_adds_basin }
 import ./noise { Source, Window }
 import ./smallest {
-  holds_on, is_lost_by, is_one_strip_less, is_smallest, needs_its_height, needs_its_lines,
-  needs_its_octaves, needs_its_window,
+  is_lost_by, is_one_strip_less, is_smallest, needs_its_height, needs_its_lines, needs_its_octaves,
+  needs_its_window,
 }
-import ./steps { Flattening, Step, Trail, outcome }
+import ./steps { Flattening, Step, Trail, fails_throughout }
 import ./terrain { Cell, Direction, Side, Terrain }
 
 part proofs/shrink
 
-// The property fails on the generated terrain, and again after each step.
-pub spec fn fails_throughout(trail: Trail, holds: readonly fn(Terrain) -> Bool) -> Bool {
-  every count in 0..=trail.steps.size {
-    outcome(trail.start, trail.steps[..count]) is some(specimen) and not holds(specimen.terrain)
-  }
-}
-
-// `first`, with the seed that's `offset` further on. The seed after the largest is 0.
-pub spec fn candidate(first: Source, offset: Int) -> Source {
-  Source { ..first, seed: u64((first.seed + offset).floor_mod(1 << 64)) }
-}
-
-// The property holds on the terrains of `count` seeds in a row, starting with `first`.
-pub spec fn holds_for_seeds(
-  first: Source,
-  count: Int,
-  holds: readonly fn(Terrain) -> Bool,
-) -> Bool {
-  every offset in 0..count { holds_on(candidate(first, offset), holds) }
-}
-
-// `found` is the first of those seeds whose terrain breaks the property.
-pub spec fn is_first_failure(
-  found: Source,
-  first: Source,
-  count: Int,
-  holds: readonly fn(Terrain) -> Bool,
-) -> Bool {
-  found.ground() is some(terrain) and not holds(terrain) and any offset in 0..count {
-    found == candidate(first, offset) and holds_for_seeds(first, offset, holds)
-  }
-}
-
-// Tries `first` and then the seeds after it, and returns the first terrain that breaks the
-// property, ready to be shrunk. Returns none if it holds for all of them.
-pub fn find(first: Source, tries: Int, holds: readonly fn(Terrain) -> Bool) -> Trail? {
-  proved require first.fits()
-  claim if result is none { holds_for_seeds(first, tries, holds) }
-  claim if result is some(trail) { is_first_failure(trail.start, first, tries, holds) }
-  claim if result is some(trail) {
-    fails_throughout(trail, holds) and not trail.specimen.is_edited
-  }
-
-  first_failure(first, tries, holds)
-}
-
-pub fn shrink_by_property(edit trail: Trail, holds: readonly fn(Terrain) -> Bool) {
+pub fn by_property(edit trail: Trail, holds: readonly fn(Terrain) -> Bool) {
   proved require not trail.specimen.is_edited and fails_throughout(trail, holds)
   claim trail.start == old trail.start
   claim fails_throughout(trail, holds)
@@ -70,64 +24,13 @@ pub fn shrink_by_property(edit trail: Trail, holds: readonly fn(Terrain) -> Bool
   proof fails_at_the_end(trail, holds)
 }
 
-// Searches as `find` does, with a checker, and also returns the kind of the first failure.
-pub fn find_by_check(first: Source, tries: Int, checker: Checker) -> (Trail, Failure)? {
-  proved require first.fits()
-
-  // The terrain has just failed, and none before it failed in another way.
-  claim if succeeds and result is some((trail, failure)) {
-    trail.steps.is_empty()
-      and has_just_failed(trail.specimen.terrain, failure)
-      and every Checker.check returned answer {
-        answer.failure is none or answer.failure == failure
-      }
-  }
-
-  claim if succeeds and result is none {
-    every Checker.check returned answer { answer.failure is none }
-  }
-
-  var latest: Failure? = none
-  trail = try first_failure(first, tries, terrain => {
-    latest = checker.check(terrain).failure
-    latest is none
-  })
-
-  (trail, latest else panic("the search stops at a failure"))
-}
-
 // Any other kind of failure counts as a pass, so that it can't replace the one that was found.
-pub fn shrink_by_check(edit trail: Trail, checker: Checker, failure: Failure) {
+pub fn by_check(edit trail: Trail, checker: Checker, failure: Failure) {
   proved require not trail.specimen.is_edited
   claim trail.start == old trail.start
   claim before Trail.record(_, _, next) { has_just_failed(next.terrain, failure) }
 
   shrink(edit trail, terrain => checker.check(terrain).failure != failure)
-}
-
-fn first_failure<E>(first: Source, tries: Int, holds: fn(Terrain) -> Bool fails E) -> Trail? {
-  proved require first.fits()
-
-  for offset in 0..tries {
-    invariant holds_for_seeds(first, offset, holds)
-
-    // The seed after the largest is 0.
-    trail = Trail(Source { ..first, seed: first.seed +% u64(offset) })
-    if not holds(trail.specimen.terrain) { return trail }
-  }
-
-  none
-}
-
-// Searching and shrinking end, whichever terrains break the property. This is only here for its
-// claim, which on those two would ask the same proof of each routine that's added as a property.
-pub fn find_among(first: Source, tries: Int, failing: [Terrain]) -> Trail? {
-  proved require first.fits()
-  claim terminates
-
-  var trail = try find(first, tries, terrain => not failing.has(terrain))
-  shrink_by_property(edit trail, terrain => not failing.has(terrain))
-  trail
 }
 
 // Dropping octaves and narrowing both make this smaller.

@@ -1,28 +1,21 @@
 import random
 import ./drainage { Property }
-import ./helpers { sketch }
+import ./helpers { sketch, source }
 import ./plain
+import ./search
 import ./steps { Specimen, replay }
 
 type Small = Int where 1 <= it <= 12
 type FewOctaves = Int where 1 <= it <= 7
 
-fn source(seed: u64, octaves: Int = 5, width: Int = 16, height: Int = 16) -> Source {
-  Source { seed, octaves, window: Window { width, height } }
-}
-
-fn find_and_shrink(first: Source, tries: Int, holds: readonly fn(Terrain) -> Bool) -> Trail? {
-  var trail = try find(first, tries, holds)
-  shrink_by_property(edit trail, holds)
+fn search_and_shrink(first: Source, tries: Int, holds: readonly fn(Terrain) -> Bool) -> Trail? {
+  var trail = try search.by_property(first, tries, holds)
+  by_property(edit trail, holds)
   trail
 }
 
 fn counterexample(first: Source, holds: readonly fn(Terrain) -> Bool) -> Trail {
-  find_and_shrink(first, 1000, holds) else panic("no terrain broke the property")
-}
-
-test "a property that always holds has no counterexample" {
-  expect find(source(1), 20, _ => true) is none
+  search_and_shrink(first, 1000, holds) else panic("no terrain broke the property")
 }
 
 test "a property that never holds shrinks to one cell and one octave" {
@@ -33,13 +26,6 @@ test "a property that never holds shrinks to one cell and one octave" {
 test "the window narrows to just what the failure needs" (width: Small, height: Small) {
   trail = counterexample(source(1), terrain => terrain.width < width or terrain.height < height)
   expect trail.specimen.terrain.width == width and trail.specimen.terrain.height == height
-}
-
-test "seeds are tried in order, as many as were asked for" {
-  bad = source(2).generate()
-  expect find(source(0), 2, terrain => terrain != bad) is none
-  expect find(source(0), 3, terrain => terrain != bad)?.start == source(2)
-  expect find(source(u64.max_value()), 4, terrain => terrain != bad)?.start == source(2)
 }
 
 test "octaves that the failure needs are kept" {
@@ -222,7 +208,7 @@ test "a search reports the first seed that fails, and shrinks it as far as a ste
   height: Small,
 ) {
   candidates = List.filled_by(3, offset => source(seed +% u64(offset), octaves, width, height))
-  found = find_and_shrink(candidates[0], 3, terrain => property.holds(terrain))
+  found = search_and_shrink(candidates[0], 3, terrain => property.holds(terrain))
   expect found?.start == candidates.first_where(start => breaks(property, start.generate()))
   if found is some(trail) {
     expect_sound_steps(property, trail)

@@ -1,14 +1,9 @@
 // What it means for a counterexample to be as small as the shrinker can make it. Only claims use
 // this.
 import ./basins { cut_adds_no_basin }
-import ./noise { Source, Window }
+import ./noise { Source, Window, holds_on }
 import ./steps { Flattening, Specimen, Step, is_allowed }
 import ./terrain { Cell, Direction, Terrain }
-
-// The property holds on this source's terrain, before any flattening.
-pub spec fn holds_on(source: Source, holds: readonly fn(Terrain) -> Bool) -> Bool {
-  source.ground() is some(terrain) and holds(terrain)
-}
 
 // The failure is lost with any smaller number of octaves.
 pub spec fn needs_its_octaves(source: Source, holds: readonly fn(Terrain) -> Bool) -> Bool {

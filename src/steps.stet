@@ -150,6 +150,13 @@ pub type Trail {
   claim outcome(@start, @steps) == @specimen
   claim each_cut_adds_no_basin(@start, @steps)
 
+// The property fails on the generated terrain, and again after each step.
+pub spec fn fails_throughout(trail: Trail, holds: readonly fn(Terrain) -> Bool) -> Bool {
+  every count in 0..=trail.steps.size {
+    outcome(trail.start, trail.steps[..count]) is some(specimen) and not holds(specimen.terrain)
+  }
+}
+
 pub fn Trail.new(start: Source) -> Trail {
   proved require start.fits()
   claim result.start == start and result.steps.is_empty()
