@@ -33,7 +33,13 @@ pub CantRun is Shown {
   }
 }
 
+pub type Milliseconds = Int where it >= 1
+
 pub data Checker { command: Text, timeout: Duration }
+
+pub fn Checker.new(command: Str, timeout: Milliseconds?) -> Checker {
+  Checker { command, timeout: Duration.from_ms(timeout else 10_000) }
+}
 
 // The latest check was of this terrain, and it failed in this way.
 pub spec fn has_just_failed(terrain: Terrain, failure: Failure) -> Bool {
@@ -83,4 +89,10 @@ pub fn Checker.check(self, terrain: Terrain, on_output: fn([u8]) = ignore_output
   failing = FailingCode.of(code)
     else fail CantRun { command: @command, reason: "exit code {code}", errors }
   Answer { failure: :exit_code(failing), errors }
+}
+
+// Passes on a checker's standard error as it was written, since it needn't be text.
+pub fn show_errors(errors: [u8]) {
+  if errors.is_empty() { return }
+  _ = Stderr.write(if errors.ends_with("\n") { errors } else { concat([errors, "\n"]) })
 }

@@ -1,61 +1,24 @@
-// The command line, and all that the program reads and prints.
+// The command line, and the rules on what the whole program may write and run. Each command's
+// options are in its own module.
 import cli
 import io
-import unix
-import ./checker { CantRun, Checker, Failure, has_just_failed }
-import ./drainage { Property }
-import ./marks { Marks }
-import ./noise { Octaves, Source, Window }
-import ./saved { Broken }
-import ./search
-import ./shrink
-import ./smallest
-import ./steps { Specimen, Trail }
-import ./terrain { Side, Terrain }
+import ./checker { CantRun, Checker, show_errors }
+import ./find
+import ./replay
+import ./saved
 
 // Finds noise terrains that break a drainage property, and shrinks them.
 type Command =
-  | find(Search)  // search for a counterexample, and save the smallest
+  | find(find.Options)  // search for a counterexample, and save the smallest
   // make a saved terrain again from its steps.json, and print it
-  | replay(steps: cli.File, Recheck)
-
-type Tries = Int where it >= 1
-type Milliseconds = Int where it >= 1
-
-data Search {
-  out: cli.File?,          // the folder to save in (counterexample by default)
-  property: Property?,     // what to check (raise-pits by default)
-  check: Text?,            // or a shell command that reads a grid, and exits with 0 if it passes
-  timeout: Milliseconds?,  // how long each check may take (10000 by default)
-  seed: u64 = 1,           // the first seed to try
-  tries: Tries = 1000,     // how many seeds to try
-  width: Side = 64,        // columns in each generated terrain
-  height: Side = 64,       // rows in each generated terrain
-  octaves: Octaves = 5,    // layers of noise in each generated terrain
-}
-  where check is none or property is none, "give --check or --property, and not both",
-    timeout is none or check is not none, "--timeout needs --check"
-
-data Recheck {
-  check: Text?,            // a shell command that reads the grid, and exits with 0 if it passes
-  timeout: Milliseconds?,  // how long the check may take (10000 by default)
-} where timeout is none or check is not none, "--timeout needs --check"
+  | replay(steps: cli.File, replay.Options)
 
 Command is cli.Cli
 
-Search is cli.Cli {
-  out as "-o --out DIR",
-  property as "--property",
-  check as "--check COMMAND",
-  timeout as "--timeout MS"
-}
-
-Recheck is cli.Cli { check as "--check COMMAND", timeout as "--timeout MS" }
-
-// Every file is written by `saved.save`, which the two searches below have rules for. Starting a
-// checker counts as using files too.
+// Every file is written by `saved.save`, which find.stet has rules for. Starting a checker counts
+// as using files too.
 claim never uses files except [files.read, saved.save, Checker.check]
-claim never uses saved.save except [find, find_by_check]
+claim never uses saved.save except [find.run_by_property, find.run_by_check]
 
 // The only command that's ever run is the one given on this command line.
 claim never uses programs except [Checker.check]
@@ -64,252 +27,16 @@ claim before Checker.check(checker, _, _) {
   any cli.read<Command>(_, _, _, _, _) returned command {
     match command {
       :find(options) => options.check == checker.command
-      :replay(_, recheck) => recheck.check == checker.command
+      :replay(_, options) => options.check == checker.command
     }
   }
-}
-
-fn checker_for(command: Str, timeout: Milliseconds?) -> Checker {
-  Checker { command, timeout: Duration.from_ms(timeout else 10_000) }
-}
-
-// The first terrain that the options ask for.
-spec fn requested(options: Search) -> Source {
-  window = Window { x: 0, y: 0, width: options.width, height: options.height }
-  Source { seed: options.seed, octaves: options.octaves, window }
-}
-
-spec fn chosen(options: Search) -> Property { options.property else :raise_pits }
-
-// Many programs exit with 1 or 2 when they can't do their job at all, whatever the grid.
-spec fn is_suspect(terrain: Terrain, failure: Failure) -> Bool {
-  terrain.width * terrain.height == 1 and failure is :exit_code(code) and code <= 2
-}
-
-fn Search.first_source(self) -> Source {
-  Source { seed: @seed, octaves: @octaves, window: Window { width: @width, height: @height } }
-}
-
-fn Search.folder(self) -> Path {
-  if @out is some(named) { named.path() } else { "counterexample" }
-}
-
-fn find(options: Search) -> u8 {
-  // What's saved was shrunk from the first terrain that breaks the chosen property, and breaks it.
-  claim before saved.save(_, broken, trail, _) {
-    broken is :property(named)
-      and named == chosen(options)
-      and search.is_first_failure(
-        trail.start,
-        requested(options),
-        options.tries,
-        terrain => named.holds(terrain),
-      )
-      and steps.fails_throughout(trail, terrain => named.holds(terrain))
-      and not named.holds(trail.specimen.terrain)
-      and smallest.is_smallest(trail.specimen, terrain => named.holds(terrain))
-  }
-
-  // The seed is shown before any step is tried, so that it's known however the run ends.
-  claim never uses Specimen.after except [shrink.by_property]
-  claim before shrink.by_property(trail, _) {
-    io.print_error(seed_line(:property(chosen(options)), trail.start)) called
-  }
-
-  // The whole summary is shown even if the save fails.
-  claim before saved.save(_, broken, trail, _) { has_shown_summary(broken, trail) }
-
-  // A size that's over the limit is refused, with no search, no files and no grid.
-  claim if options.width * options.height > 25_000_000 {
-    fails
-      and search.by_property never called
-      and saved.save never called
-      and io.write_stdout never called
-  }
-
-  // It only ends without saving if the property held for every seed, and then it exits with 1.
-  claim if succeeds and result == 0 { saved.save returned _ }
-  claim if succeeds and result != 0 {
-    result == 1
-      and saved.save never called
-      and search.holds_for_seeds(
-        requested(options),
-        options.tries,
-        terrain => chosen(options).holds(terrain),
-      )
-  }
-
-  property = options.property else :raise_pits
-  first = options.first_source()
-  first.check_size()
-  var trail = search.by_property(first, options.tries, terrain => property.holds(terrain))
-    else return report_held(property.label(), options.tries)
-
-  io.print_error(seed_line(:property(property), trail.start))
-  shrink.by_property(edit trail, terrain => property.holds(terrain))
-  io.print_error(shrunk_line(trail))
-  terrain = trail.specimen.terrain
-  saved.save(options.folder(), :property(property), trail, Set.of(property.faulty_cells(terrain)))
-  io.write_stdout(terrain.grid_text())
-  0
-}
-
-fn find_by_check(options: Search, checker: Checker) -> u8 {
-  // What's shrunk is what the search found, with its kind of failure.
-  claim before shrink.by_check(trail, _, failure) {
-    any search.by_check(first, tries, _) returned some((found, kind)) {
-      first == requested(options)
-        and tries == options.tries
-        and identical(found, trail)
-        and kind == failure
-    }
-  }
-
-  // What's saved is what was shrunk, and a later check of it failed with the same kind.
-  claim before saved.save(_, broken, trail, _) {
-    broken is :check(failure)
-      and has_just_failed(trail.specimen.terrain, failure)
-      and (after shrink.by_check returned _ { Checker.check called })
-      and last shrink.by_check(shrunk, _, kind) returned _
-      and identical(shrunk, trail)
-      and kind == failure
-  }
-
-  // The seed is shown before any step is tried, so that it's known however the run ends.
-  claim never uses Specimen.after except [shrink.by_check]
-  claim before shrink.by_check(trail, _, failure) {
-    io.print_error(seed_line(:check(failure), trail.start)) called
-  }
-
-  claim before saved.save(_, broken, trail, _) { has_shown_summary(broken, trail) }
-
-  // No grid is printed unless it's been saved.
-  claim before io.write_stdout(_) { saved.save returned _ }
-  claim if succeeds and result == 0 { saved.save returned _ }
-  claim if succeeds and result != 0 { saved.save never called }
-
-  // A checker that may be broken never replaces a result, and no other steady failure is withheld.
-  claim before saved.save(_, broken, trail, _) {
-    broken is :check(failure) and not is_suspect(trail.specimen.terrain, failure)
-  }
-
-  claim if succeeds {
-    after search.by_check returned some(_) { shrink.by_check returned _ }
-  }
-
-  claim if succeeds and result != 0 {
-    every shrink.by_check(trail, _, failure) returned _ {
-      terrain = trail.specimen.terrain
-      result == 2 and (is_suspect(terrain, failure) or not has_just_failed(terrain, failure))
-    }
-  }
-
-  // A size that's over the limit is refused, with no check and no files.
-  claim if options.width * options.height > 25_000_000 {
-    fails and Checker.check never called and saved.save never called
-  }
-
-  first = options.first_source()
-  first.check_size()
-  (found, failure) = search.by_check(first, options.tries, checker)
-    else return report_held("The check", options.tries)
-
-  io.print_error(seed_line(:check(failure), found.start))
-  var trail = found
-  shrink.by_check(edit trail, checker, failure)
-
-  terrain = trail.specimen.terrain
-  var marks = Marks(terrain.width, terrain.height)
-  answer = checker.check(terrain, chunk => marks.read(chunk))
-  io.print_error(shrunk_line(trail))
-  show_errors(answer.errors)
-  if answer.failure != failure {
-    return io.report(2, "shrink-terrain: the checker's answer varies, so nothing was saved")
-  }
-
-  if terrain.width == 1 and terrain.height == 1 and failure is :exit_code(1 | 2) {
-    return io.report(
-      2,
-      "shrink-terrain: the check fails even on one cell, so the checker may be broken, and nothing was saved",
-    )
-  }
-
-  saved.save(options.folder(), :check(failure), trail, marks.finish())
-  io.write_stdout(terrain.grid_text())
-  0
-}
-
-fn report_held(subject: Str, tries: Tries) -> u8 {
-  io.print_error("{subject} held for {tries.with_noun("terrain", "terrains")}.")
-  1
-}
-
-fn seed_line(broken: Broken, start: Source) -> Text {
-  size = extent(start.window.width, start.window.height, start.octaves)
-  "Seed {start.seed} breaks {broken.label()} with {size}."
-}
-
-fn shrunk_line(trail: Trail) -> Text {
-  Specimen { source, terrain, .. } = trail.specimen
-  size = extent(terrain.width, terrain.height, source.octaves)
-  "Shrunk in {trail.steps.size.with_noun("step", "steps")} to {size}."
-}
-
-spec fn has_shown_summary(broken: Broken, trail: Trail) -> Bool {
-  io.print_error(seed_line(broken, trail.start)) called
-    and io.print_error(shrunk_line(trail)) called
-}
-
-fn extent(width: Side, height: Side, octaves: Octaves) -> Text {
-  "{width} x {height} cells and {octaves.with_noun("octave", "octaves")}"
-}
-
-fn replay(steps_file: Path, recheck: Recheck) -> u8 {
-  // It prints the grid that the file's steps lead to, and no other.
-  claim if succeeds { io.write_stdout returned _ }
-  claim before io.write_stdout(printed) {
-    any saved.Recipe.parse(_) returned recipe {
-      steps.outcome(recipe.start, recipe.steps) is some(specimen)
-        and printed == specimen.terrain.grid_text()
-    }
-  }
-
-  recipe = saved.Recipe.parse(io.read(steps_file))
-  terrain = steps.replay(recipe.start, recipe.steps).terrain
-  if recheck.check is some(command) {
-    answer = checker_for(command, recheck.timeout).check(terrain)
-    io.print_error(match answer.failure {
-      some(failure) => "This terrain breaks {Broken.check(failure).label()}."
-      none => "This terrain doesn't break the check."
-    })
-
-    show_errors(answer.errors)
-  } else if recipe.property is some(property) {
-    verdict = if property.holds(terrain) { "doesn't break" } else { "breaks" }
-    io.print_error("This terrain {verdict} {property.label()}.")
-  } else {
-    recorded = recipe.broken().label()
-    io.print_error("This terrain was recorded as breaking {recorded}, and wasn't checked again.")
-  }
-
-  io.write_stdout(terrain.grid_text())
-  0
-}
-
-// Passes on a checker's standard error as it was written, since it needn't be text.
-fn show_errors(errors: [u8]) {
-  if errors.is_empty() { return }
-  _ = Stderr.write(if errors.ends_with("\n") { errors } else { concat([errors, "\n"]) })
 }
 
 fn main() -> u8 {
   command = cli.read<Command>("shrink-terrain") catch e { return cli.report(e) }
   match command {
-    :find(options) => match options.check {
-      some(line) => find_by_check(options, checker_for(line, options.timeout))
-      none => find(options)
-    }
-    :replay(file, recheck) => replay(file.path(), recheck)
+    :find(options) => find.run(options)
+    :replay(file, options) => replay.run(file.path(), options)
   } catch e {
     code = io.report(2, "shrink-terrain: {e}")
     if e is CantRun(problem) { show_errors(problem.errors) }

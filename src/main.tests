@@ -4,6 +4,7 @@ import server/scenarios {
   CommandResult, check_concurrent, main_host, read_file, read_file_bytes, run_command, write_file,
 }
 import sim { FaultKind }
+import ./drainage { Property }
 import ./helpers { Drawing, read_grid }
 import ./picture
 import ./plain
