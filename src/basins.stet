@@ -68,6 +68,12 @@ pub spec fn flattening_adds_no_basin(before: Terrain, after: Terrain) -> Bool {
   }
 }
 
+pub proof fn flattening_rule_carries_over(first: Terrain, second: Terrain, third: Terrain) {
+  claim if flattening_adds_no_basin(first, second) and flattening_adds_no_basin(second, third) {
+    flattening_adds_no_basin(first, third)
+  }
+}
+
 // A cut has no such rule, since trimming a floor to one cell makes that a local minimum.
 pub spec fn flattening_adds_no_minimum(before: Terrain, after: Terrain) -> Bool {
   every cell: Cell {

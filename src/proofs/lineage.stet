@@ -121,9 +121,3 @@ proof fn stays_in_one_piece(
   // They share a cell, so they have the same ones, and any that the step leaves is in both a and b.
   prove is_within(earlier_a, earlier_b)
 }
-
-proof fn flattening_rule_carries_over(first: Terrain, second: Terrain, third: Terrain) {
-  claim if flattening_adds_no_basin(first, second) and flattening_adds_no_basin(second, third) {
-    flattening_adds_no_basin(first, third)
-  }
-}
