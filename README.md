@@ -198,8 +198,8 @@ Proved with a built-in property:
   seed in order whose terrain breaks the chosen property. If it finds none, the property held for
   all of the `--tries` seeds, and nothing is written.
 - The property fails on the generated terrain and after every step that's kept.
-- The original would stop failing with any fewer octaves, or with any number of rows or columns
-  taken off any one side.
+- The original would stop failing with any fewer octaves, or with a strip of any number of rows or
+  columns dropped from any one side.
 - The shrunk terrain would stop failing with any one cell lowered to a neighbour's height, or after
   any one cut that obeys the basin rule.
 

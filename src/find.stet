@@ -228,16 +228,16 @@ fn report_held(subject: Str, tries: Tries) -> u8 {
 }
 
 fn seed_line(broken: Broken, start: Source) -> Text {
-  size = extent(start.window.width, start.window.height, start.octaves)
+  size = size_text(start.window.width, start.window.height, start.octaves)
   "Seed {start.seed} breaks {broken.label()} with {size}."
 }
 
 fn shrunk_line(trail: Trail) -> Text {
   Specimen { source, terrain, .. } = trail.specimen
-  size = extent(terrain.width, terrain.height, source.octaves)
+  size = size_text(terrain.width, terrain.height, source.octaves)
   "Shrunk in {trail.steps.size.with_noun("step", "steps")} to {size}."
 }
 
-fn extent(width: Side, height: Side, octaves: Octaves) -> Text {
+fn size_text(width: Side, height: Side, octaves: Octaves) -> Text {
   "{width} x {height} cells and {octaves.with_noun("octave", "octaves")}"
 }

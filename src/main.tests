@@ -51,7 +51,7 @@ test "find cuts out the rows and columns that the failure doesn't need" with sce
   })
 }
 
-test "find keeps a cut that only trims a basin" with scenarios {
+test "find keeps a cut that only trims a floor" with scenarios {
   (options, shrunk, grid) = each(
     (
       "--seed 164",
@@ -627,7 +627,7 @@ test "replay refuses to start from more than 25,000,000 cells, even to narrow th
   })
 }
 
-// However a save is cut short, saved steps belong to the grid and picture beside them. There are
+// However a save is interrupted, saved steps belong to the grid and picture beside them. There are
 // too many faults for one test to try them all.
 fn expect_steps_match_after_fault(only: [FaultKind] = FaultKind.all, except: [FaultKind] = []) {
   with_tool(() => {
@@ -652,7 +652,7 @@ test "saved steps belong to their grid after a kill" with scenarios {
   expect_steps_match_after_fault(only: [:crash])
 }
 
-test "saved steps belong to their grid after a power cut" with scenarios {
+test "saved steps belong to their grid after a power failure" with scenarios {
   set_time_limit(120s)
   expect_steps_match_after_fault(only: [:power_loss])
 }

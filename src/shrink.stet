@@ -5,8 +5,8 @@ import ./flatten { can_flatten }
 import ./floors { cut_adds_basin }
 import ./noise { Source, Window }
 import ./smallest {
-  is_lost_by, is_one_strip_less, is_smallest, needs_its_height, needs_its_lines, needs_its_octaves,
-  needs_its_window,
+  is_lost_by, is_one_strip_less, is_smallest, needs_its_height, needs_its_rows_and_columns,
+  needs_its_octaves, needs_its_window,
 }
 import ./steps { Flattening, Step, Trail, fails_throughout }
 import ./terrain { Cell, Direction, Side, Terrain }
@@ -34,12 +34,12 @@ pub fn by_check(edit trail: Trail, checker: Checker, failure: Failure) {
 }
 
 // Dropping octaves and narrowing both make this smaller.
-spec fn extent(source: Source) -> Int {
+spec fn octaves_and_sides(source: Source) -> Int {
   source.octaves + source.window.width + source.window.height
 }
 
 // Each cut makes this smaller.
-spec fn lines(terrain: Terrain) -> Int { terrain.width + terrain.height }
+spec fn sides(terrain: Terrain) -> Int { terrain.width + terrain.height }
 
 fn shrink<E>(edit trail: Trail, holds: fn(Terrain) -> Bool fails E) {
   proved require not trail.specimen.is_edited
@@ -49,17 +49,17 @@ fn shrink<E>(edit trail: Trail, holds: fn(Terrain) -> Bool fails E) {
 
   // A narrower window may need fewer octaves, so these take turns until neither helps.
   while drop_octaves(edit trail, holds) or narrow(edit trail, holds) {
-    decreases extent(trail.specimen.source)
+    decreases octaves_and_sides(trail.specimen.source)
     invariant if fails_throughout(old trail, holds) { fails_throughout(trail, holds) }
   }
 
   spec narrowed = trail.specimen.source
   prove needs_its_octaves(narrowed, holds) and needs_its_window(narrowed, holds)
 
-  // A cut gives cells new neighbours to be lowered to, and lowering them may free another line.
+  // A cut gives cells new neighbours to be lowered to, and lowering them may allow another cut.
   _ = flatten_fully(edit trail, holds)
   while cut_fully(edit trail, holds) and flatten_fully(edit trail, holds) {
-    decreases lines(trail.specimen.terrain)
+    decreases sides(trail.specimen.terrain)
     invariant trail.specimen.source == narrowed
   }
 }
@@ -97,7 +97,7 @@ fn drop_octaves<E>(edit trail: Trail, holds: fn(Terrain) -> Bool fails E) -> Boo
   proved require not trail.specimen.is_edited
   claim not trail.specimen.is_edited
   claim if succeeds and result {
-    extent(trail.specimen.source) < extent(old trail.specimen.source)
+    octaves_and_sides(trail.specimen.source) < octaves_and_sides(old trail.specimen.source)
   }
 
   claim if succeeds and not result { identical(trail, old trail) }
@@ -115,59 +115,62 @@ fn narrow<E>(edit trail: Trail, holds: fn(Terrain) -> Bool fails E) -> Bool {
   proved require not trail.specimen.is_edited
   claim not trail.specimen.is_edited
   claim if succeeds and result {
-    extent(trail.specimen.source) < extent(old trail.specimen.source)
+    octaves_and_sides(trail.specimen.source) < octaves_and_sides(old trail.specimen.source)
   }
 
   claim if succeeds and not result { identical(trail, old trail) }
   claim if succeeds and not result { needs_its_window(trail.specimen.source, holds) }
 
-  // A few cuts that halve in width do most of the work. But a failure that they all lose may show
-  // again after some other cut, so once they're stuck, every width is tried.
+  // A few strips, each half as thick as the last, do most of the work. But a failure that they all
+  // lose may show again without some other strip, so once they're stuck, every thickness is tried.
   window = trail.specimen.source.window
   longest = max(window.width, window.height)
-  try_steps(edit trail, trimmed(window, halving_cuts(longest)).map(Step.narrow), holds)
-    or try_steps(edit trail, trimmed(window, all_cuts(longest)).map(Step.narrow), holds)
+  try_steps(edit trail, narrower_windows(window, halving_strips(longest)).map(Step.narrow), holds)
+    or try_steps(edit trail, narrower_windows(window, all_strips(longest)).map(Step.narrow), holds)
 }
+
+// How many rows or columns a narrowing drops from one side of the window.
+type Strip = Side
 
 // Lists half of `length`, then half of that, and so on down to 1.
-fn halving_cuts(length: Side) -> List<Side> {
-  var cuts = List<Side>(), cut = length / 2
-  while cut > 0 {
-    cuts.push(cut)
-    cut /= 2
+fn halving_strips(length: Side) -> List<Strip> {
+  var strips = List<Strip>(), strip = length / 2
+  while strip > 0 {
+    strips.push(strip)
+    strip /= 2
   }
 
-  cuts
+  strips
 }
 
-// Lists every cut that leaves some of `length`, from the widest down to 1.
-fn all_cuts(length: Side) -> List<Side> {
-  claim every cut in 1..length { result.has(cut) }
+// Lists every strip that leaves some of `length`, from the thickest down to 1.
+fn all_strips(length: Side) -> List<Strip> {
+  claim every strip in 1..length { result.has(strip) }
 
   List.filled_by(length - 1, i => length - 1 - i)
 }
 
-// Lists the windows that are left by cutting a strip of each of these widths off each side.
-fn trimmed(window: Window, cuts: [Side]) -> List<Window> {
+// Lists the windows that are left by dropping one of these strips from one side.
+fn narrower_windows(window: Window, strips: [Strip]) -> List<Window> {
   claim every inner in result { inner.width + inner.height < window.width + window.height }
   claim every inner: Window {
     if is_one_strip_less(inner, window)
-        and cuts.has(window.width - inner.width + window.height - inner.height) {
+        and strips.has(window.width - inner.width + window.height - inner.height) {
       result.has(inner)
     }
   }
 
   Window { x, y, width, height } = window
   var windows = List<Window>()
-  for cut in cuts {
-    if cut < width {
-      windows.push(Window { x, y, width: width - cut, height })
-      windows.push(Window { x: x + cut, y, width: width - cut, height })
+  for strip in strips {
+    if strip < width {
+      windows.push(Window { x, y, width: width - strip, height })
+      windows.push(Window { x: x + strip, y, width: width - strip, height })
     }
 
-    if cut < height {
-      windows.push(Window { x, y, width, height: height - cut })
-      windows.push(Window { x, y: y + cut, width, height: height - cut })
+    if strip < height {
+      windows.push(Window { x, y, width, height: height - strip })
+      windows.push(Window { x, y: y + strip, width, height: height - strip })
     }
   }
 
@@ -179,7 +182,7 @@ fn flatten_fully<E>(edit trail: Trail, holds: fn(Terrain) -> Bool fails E) -> Bo
   claim if fails_throughout(old trail, holds) { fails_throughout(trail, holds) }
   claim trail.specimen.source == old trail.specimen.source
   claim if succeeds and not result { identical(trail, old trail) }
-  claim lines(trail.specimen.terrain) == lines(old trail.specimen.terrain)
+  claim sides(trail.specimen.terrain) == sides(old trail.specimen.terrain)
   claim if succeeds {
     every cell: Cell { needs_its_height(cell, trail.specimen, holds) }
   }
@@ -198,7 +201,7 @@ fn flatten_fully<E>(edit trail: Trail, holds: fn(Terrain) -> Bool fails E) -> Bo
 fn flatten_cells<E>(edit trail: Trail, holds: fn(Terrain) -> Bool fails E) -> Bool {
   claim if fails_throughout(old trail, holds) { fails_throughout(trail, holds) }
   claim trail.specimen.source == old trail.specimen.source
-  claim lines(trail.specimen.terrain) == lines(old trail.specimen.terrain)
+  claim sides(trail.specimen.terrain) == sides(old trail.specimen.terrain)
   claim if succeeds and result {
     trail.specimen.terrain.volume() < (old trail).specimen.terrain.volume()
   }
@@ -224,7 +227,7 @@ fn flatten_cells<E>(edit trail: Trail, holds: fn(Terrain) -> Bool fails E) -> Bo
 
 fn flatten_cell<E>(edit trail: Trail, cell: Cell, holds: fn(Terrain) -> Bool fails E) -> Bool {
   claim trail.specimen.source == old trail.specimen.source
-  claim lines(trail.specimen.terrain) == lines(old trail.specimen.terrain)
+  claim sides(trail.specimen.terrain) == sides(old trail.specimen.terrain)
   claim if succeeds and result {
     trail.specimen.terrain.volume() < (old trail).specimen.terrain.volume()
   }
@@ -286,15 +289,15 @@ fn cut_fully<E>(edit trail: Trail, holds: fn(Terrain) -> Bool fails E) -> Bool {
   claim trail.specimen.source == old trail.specimen.source
   claim if succeeds and not result { identical(trail, old trail) }
   claim if succeeds and result {
-    lines(trail.specimen.terrain) < lines(old trail.specimen.terrain)
+    sides(trail.specimen.terrain) < sides(old trail.specimen.terrain)
   }
 
-  claim if succeeds { needs_its_lines(trail.specimen, holds) }
+  claim if succeeds { needs_its_rows_and_columns(trail.specimen, holds) }
 
   var has_changed = false
-  while try_steps(edit trail, line_cuts(trail.specimen.terrain), holds) {
-    decreases lines(trail.specimen.terrain)
-    invariant lines(trail.specimen.terrain) + Int(has_changed) <= lines(old trail.specimen.terrain)
+  while try_steps(edit trail, all_cuts(trail.specimen.terrain), holds) {
+    decreases sides(trail.specimen.terrain)
+    invariant sides(trail.specimen.terrain) + Int(has_changed) <= sides(old trail.specimen.terrain)
 
     has_changed = true
   }
@@ -303,6 +306,6 @@ fn cut_fully<E>(edit trail: Trail, holds: fn(Terrain) -> Bool fails E) -> Bool {
 }
 
 // Lists a cut for each row from north to south, and then for each column from west to east.
-fn line_cuts(terrain: Terrain) -> List<Step> {
+fn all_cuts(terrain: Terrain) -> List<Step> {
   List.filled_by(terrain.height, Step.cut_row) + List.filled_by(terrain.width, Step.cut_column)
 }

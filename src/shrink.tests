@@ -35,8 +35,8 @@ test "octaves that the failure needs are kept" {
   expect trail.steps == [:keep_octaves(3)]
 }
 
-// Lists what's left of `window` after each way of cutting rows or columns off one side.
-fn with_one_side_cut(window: Window) -> List<Window> {
+// Lists what's left of `window` without each strip along each side.
+fn with_one_strip_less(window: Window) -> List<Window> {
   var parts = List<Window>()
   for width in 1..window.width {
     for x in [window.x, window.x + window.width - width] {
@@ -53,14 +53,14 @@ fn with_one_side_cut(window: Window) -> List<Window> {
   parts
 }
 
-test "any one cut that keeps the failure is found, though every other loses it" (
+test "any one narrowing that keeps the failure is found, though every other loses it" (
   seed: u64,
   width: Small,
   height: Small,
 ) {
   whole = source(seed, 1, width + 4, height + 4)
   original = whole.generate()
-  for window in with_one_side_cut(whole.window) {
+  for window in with_one_strip_less(whole.window) {
     part = Source { ..whole, window }.generate()
     trail = counterexample(whole, terrain => terrain != original and terrain != part)
     expect trail.specimen.terrain == part
@@ -187,7 +187,7 @@ fn expect_smallest(property: Property, specimen: Specimen) {
     expect not breaks(property, Source { ..last, octaves }.generate())
   }
 
-  for window in with_one_side_cut(last.window) {
+  for window in with_one_strip_less(last.window) {
     expect not breaks(property, Source { ..last, window }.generate())
   }
 
@@ -258,7 +258,7 @@ fn has_deep_lake(terrain: Terrain) -> Bool {
   terrain.cells().any(cell => water[cell.y][cell.x] - terrain.at(cell) > 2000)
 }
 
-test "a deep lake is cut down to one cell and its rim" {
+test "a deep lake shrinks to one cell and its rim" {
   set_time_limit(120s)
   lake = counterexample(source(26, 5, 64, 64), terrain => not has_deep_lake(terrain)).specimen
   expect lake.terrain.width == 3 and lake.terrain.height == 3
@@ -266,7 +266,7 @@ test "a deep lake is cut down to one cell and its rim" {
 
 // At 26 x 38 cells, this valley stops failing without its last 1, 2, 4, 9 or 19 rows, but fails
 // again without its last 15.
-test "a failure that most cuts hide is still narrowed" {
+test "a failure that most narrowings hide is still narrowed" {
   trail = counterexample(source(472, 5, 64, 64), terrain => Property.two_sweeps.holds(terrain))
   window = trail.specimen.source.window
   expect window.width * window.height <= 26 * 23

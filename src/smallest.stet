@@ -10,7 +10,7 @@ pub spec fn needs_its_octaves(source: Source, holds: readonly fn(Terrain) -> Boo
   every octaves in 1..source.octaves { holds_on(Source { ..source, octaves }, holds) }
 }
 
-// `inner` is `outer` with one side moved inward, however far.
+// `inner` is `outer` without a strip of any number of rows or columns along one side.
 pub spec fn is_one_strip_less(inner: Window, outer: Window) -> Bool {
   keeps_west = inner.x == outer.x
   keeps_east = inner.x + inner.width == outer.x + outer.width
@@ -21,7 +21,7 @@ pub spec fn is_one_strip_less(inner: Window, outer: Window) -> Bool {
       or (keeps_west and keeps_east and keeps_north != keeps_south))
 }
 
-// The failure is lost if any number of rows or columns are cut off any one side.
+// The failure is lost if the window is narrowed by any strip, on any one side.
 pub spec fn needs_its_window(source: Source, holds: readonly fn(Terrain) -> Bool) -> Bool {
   every window: Window {
     if is_one_strip_less(window, source.window) { holds_on(Source { ..source, window }, holds) }
@@ -53,7 +53,10 @@ pub spec fn needs_its_height(
 }
 
 // No one row or column can be cut out.
-pub spec fn needs_its_lines(specimen: Specimen, holds: readonly fn(Terrain) -> Bool) -> Bool {
+pub spec fn needs_its_rows_and_columns(
+  specimen: Specimen,
+  holds: readonly fn(Terrain) -> Bool,
+) -> Bool {
   every index: Int {
     is_lost_by(:cut_row(index), specimen, holds) and is_lost_by(:cut_column(index), specimen, holds)
   }
@@ -63,6 +66,6 @@ pub spec fn needs_its_lines(specimen: Specimen, holds: readonly fn(Terrain) -> B
 pub spec fn is_smallest(specimen: Specimen, holds: readonly fn(Terrain) -> Bool) -> Bool {
   needs_its_octaves(specimen.source, holds)
     and needs_its_window(specimen.source, holds)
-    and needs_its_lines(specimen, holds)
+    and needs_its_rows_and_columns(specimen, holds)
     and every cell: Cell { needs_its_height(cell, specimen, holds) }
 }
