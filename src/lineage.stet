@@ -44,7 +44,7 @@ spec fn is_lineage(start: Source, steps: [Step], lineage: Lineage) -> Bool {
 
 pub proof fn each_basin_goes_back(trail: Trail, basin: Floor) {
   require is_basin(trail.specimen.terrain, basin)
-  claim trail.specimen.source.ground() is some(original) and any lineage: Lineage {
+  claim trail.specimen.source.generate_if_fits() is some(original) and any lineage: Lineage {
     is_lineage(trail.start, trail.steps, lineage)
       and lineage.latest == basin
       and is_basin(original, lineage.first())

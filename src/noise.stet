@@ -58,15 +58,18 @@ pub fn Source.generate(self) -> Terrain {
   })
 }
 
-// The terrain, for claims. It's none if it's too large, and a proof reads a call that panics as
-// none.
-pub fn Source.ground(self) -> Terrain? {
+// Claims call this in place of `generate`, for two reasons. They have to make sense for every
+// source, and `generate` can't be given one that's too large. And the prover can't show that
+// `generate` always returns, since the noise's range is only checked as it runs. It can still
+// reason about an optional, because wherever that has a value, the call must have returned. That
+// only works for ordinary code, so this mustn't become a `spec fn`.
+pub fn Source.generate_if_fits(self) -> Terrain? {
   if @fits() { @generate() } else { none }
 }
 
 // The property holds on this source's terrain, before any flattening.
 pub spec fn holds_on(source: Source, holds: readonly fn(Terrain) -> Bool) -> Bool {
-  source.ground() is some(terrain) and holds(terrain)
+  source.generate_if_fits() is some(terrain) and holds(terrain)
 }
 
 // Samples the middle of the cell.

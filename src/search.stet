@@ -26,7 +26,7 @@ pub spec fn is_first_failure(
   count: Int,
   holds: readonly fn(Terrain) -> Bool,
 ) -> Bool {
-  found.ground() is some(terrain) and not holds(terrain) and any offset in 0..count {
+  found.generate_if_fits() is some(terrain) and not holds(terrain) and any offset in 0..count {
     found == candidate(first, offset) and holds_for_seeds(first, offset, holds)
   }
 }

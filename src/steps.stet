@@ -33,7 +33,7 @@ pub type Specimen {
   pub readonly is_edited: Bool,  // whether it's been flattened or cut
 }
   // Flattening starts from the source's own terrain.
-  claim @source.ground() is some(original) and (@is_edited or @terrain == original)
+  claim @source.generate_if_fits() is some(original) and (@is_edited or @terrain == original)
 
 pub Specimen is Equal
 
@@ -120,13 +120,10 @@ fn Specimen.after_cut(self, cut: Cut) -> Specimen? {
 
 // What these steps make of the terrain that `start` generates, or none if one isn't allowed.
 pub spec fn outcome(start: Source, steps: [Step]) -> Specimen? {
-  last = steps.last() else return generated(start)
-  (try outcome(start, steps[..steps.size - 1])).after(last)
-}
+  last = steps.last()
+    else return Specimen { source: start, terrain: try start.generate_if_fits(), is_edited: false }
 
-// The result is none if `start` is too large, and a proof reads a call that panics as none.
-pub fn generated(start: Source) -> Specimen? {
-  if start.fits() { Specimen(start) } else { none }
+  (try outcome(start, steps[..steps.size - 1])).after(last)
 }
 
 // None of the cuts among these steps adds a basin to the terrain just before it.

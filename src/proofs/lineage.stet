@@ -5,7 +5,7 @@ spec fn leads_to(start: Source, steps: [Step], lineage: Lineage, basin: Floor) -
   is_lineage(start, steps, lineage)
     and lineage.latest == basin
     and outcome(start, steps) is some(specimen)
-    and specimen.source.ground() is some(original)
+    and specimen.source.generate_if_fits() is some(original)
     and is_basin(original, lineage.first())
 }
 
