@@ -4,39 +4,63 @@ import io
 import unix
 
 // Every run uses the same draft, so whoever uses a Slot has to hold a lock. A draft is right beside
-// its file, so writing it shows that the file's folder can be changed. `stet check` can't trace
-// such a name and warns of it, but it's inside the limits whenever the file is.
+// its file, so writing it shows that the file's folder can be changed.
 pub type Slot { folder: Path, path: Path, draft: Path }
 
 // If `name` is a link, the link itself is replaced, since it may lead into another result.
-pub fn Slot.at(folder: Path, name: Literal) -> Slot {
-  path: Path = "{folder}/{name}"
-  Slot { folder, path, draft: "{path}.shrink-terrain-draft" }
+//
+// Both paths are built from `folder` and a Str, which can only fill one name. That lets
+// `stet check` see that they're inside the limits. It can't for a Literal, or for a suffix on a
+// whole path.
+pub fn Slot.at(folder: Path, name: Str) -> Slot {
+  Slot { folder, path: "{folder}/{name}", draft: "{folder}/{name}.shrink-terrain-draft" }
 }
 
-// Writes the new contents beside the file, with its permissions. Fails if there's a draft already,
-// or if the file may not be replaced.
+// Writes the new contents beside the file. Fails if there's a draft already, or if the name may not
+// be replaced. A failure may leave a draft to discard.
 pub fn Slot.write_draft(self, contents: [u8]) {
-  claim if succeeds {
-    any io.stage(_, written, at, _) returned _ { written == contents and at == @draft }
-  }
+  claim if succeeds { has_written(@draft, contents) }
 
-  {
-    kind = io.stat_no_follow(@path)?.kind
-
-    // A rename alone would replace a read-only file.
-    if kind == :file { _ = io.open_to_write(@path, create: false) }
-
-    // A link has no permissions to pass on. Nor has the draft, which isn't there yet.
-    io.stage(if kind == :link { @draft } else { @path }, contents, at: @draft)
-    if kind == :link and @is_held_by_its_owner() { fail io.error(@path, :denied) }
+  match io.stat_no_follow(@path)?.kind {
+    // A rename alone would replace a read-only file, so this first asks to write to it.
+    some(:file) => {
+      _ = io.open_to_write(@path, create: false)
+      @create_draft(contents, permissions_from: @path)
+    }
+    // A link has no permissions to pass on. The draft has to come before the question, since its
+    // owner is how we learn which user we are.
+    some(:link) => {
+      @create_draft(contents, permissions_from: none)
+      if @is_held_by_its_owner() { fail io.error(@path, :denied) }
+    }
+    // A missing name gives a new file's permissions. A folder, a pipe or a device is refused.
+    else => @create_draft(contents, permissions_from: @path)
   } catch e {
     fail io.error(@path, e.reason)
   }
 }
 
+// A new file was made at `path`, and was given these contents and synced.
+spec fn has_written(path: Path, contents: [u8]) -> Bool {
+  any io.create_new(at, _) returned file {
+    at == path
+      and (any io.File.add(target, added) returned _ {
+        target.name == file.name and added == contents
+      })
+      and any io.File.sync(synced) returned _ { synced.name == file.name }
+  }
+}
+
+// This is `io.stage`, except that it can do without a file to take the permissions from.
+fn Slot.create_draft(self, contents: [u8], permissions_from: Path?) {
+  file = io.create_new(@draft, replacing: permissions_from)
+  file.add(contents)
+  file.sync()
+  io.sync_parent(@draft)
+}
+
 // In a sticky folder, such as /tmp, only root or the owner of a name or of the folder may replace
-// it. The draft has to be there, since it shows who we are.
+// it.
 fn Slot.is_held_by_its_owner(self) -> Bool {
   folder = details(@folder, follow: true)
   user = details(@draft, follow: false).user
