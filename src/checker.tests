@@ -1,36 +1,16 @@
-// These tests run the real main on a simulated machine, where the checker plays a script. Real
-// checkers are in test/checker.sh.
 import exec { Script }
 import sim
-import server/scenarios {
-  CommandResult, main_host, read_file, read_file_bytes, run_command, write_file,
-}
+import server/scenarios { CommandResult, read_file, read_file_bytes, run_command, write_file }
 import ./helpers { Drawing, read_grid }
-import ./main
+import ./machine {
+  all_files, answer_with, replay_text, result_names, sample_grid, sample_step, steps_file,
+  with_tool,
+}
 import ./terrain { Cell }
 
 with scenarios
 
-const old_steps =
-  `{"property":"flood","start":{"seed":1,"octaves":5,"window":{"width":3,"height":2}},`
-    + `"steps":[{"flatten":{"cell":{"x":2,"y":0},"toward":"south-west"}}]}`
-
-const old_grid = "1735 2117 1833\n2010 1833 2152\n"
-
-fn with_tool(scene: fn()) {
-  scenarios.run(main.main, autostart: false, () => {
-    write_file("old.json", old_steps)
-    scene()
-  })
-}
-
-// Has the next checks end with these exit codes, and each print its number, from 1, as an error.
-fn answer_with(codes: [Int]) {
-  for index, code in codes {
-    script = Script { code, steps: [:read_to_end, :stderr("check {index + 1}\n")] }
-    Exec.register_once("sh", script)
-  }
-}
+const sample_steps = steps_file(sample_step)
 
 test "replay --check gives the checker the final grid once, and reports its verdict" {
   (code, verdict) = each(
@@ -42,9 +22,9 @@ test "replay --check gives the checker the final grid once, and reports its verd
   )
   with_tool(() => {
     answer_with([code])
-    expect run_command("replay old.json --check 'mine --fast'")
-      == CommandResult { stdout: old_grid, stderr: "This terrain {verdict}.\ncheck 1\n" }
-    expect Exec.calls == [["sh", "-c", "--", "mine --fast"]] and Exec.stdin_of(0) == old_grid
+    expect replay_text(sample_steps, "--check 'mine --fast'")
+      == CommandResult { stdout: sample_grid, stderr: "This terrain {verdict}.\ncheck 1\n" }
+    expect Exec.calls == [["sh", "-c", "--", "mine --fast"]] and Exec.stdin_of(0) == sample_grid
   })
 }
 
@@ -58,8 +38,8 @@ test "a check has ten seconds, or the time that's given" {
   )
   with_tool(() => {
     Exec.register("sh", Script { code: 3, steps: [:stderr("so far"), :sleep(time)] })
-    expect run_command("replay old.json --check mine {option}") == CommandResult {
-      stdout: old_grid,
+    expect replay_text(sample_steps, "--check mine {option}") == CommandResult {
+      stdout: sample_grid,
       stderr: "This terrain breaks the check ({kind}).\nso far\n",
     }
   })
@@ -70,8 +50,10 @@ test "only the last 2,000 bytes of a checker's errors are shown, and none of its
   with_tool(() => {
     steps: List<exec.ScriptStep> = [:stderr("x".repeat(5000)), :stdout("noise\n"), :stderr(last)]
     Exec.register("sh", Script { steps })
-    expect run_command("replay old.json --check mine")
-      == CommandResult { stdout: old_grid, stderr: "This terrain doesn't break the check.\n{last}" }
+    expect replay_text(sample_steps, "--check mine") == CommandResult {
+      stdout: sample_grid,
+      stderr: "This terrain doesn't break the check.\n{last}",
+    }
   })
 }
 
@@ -79,7 +61,7 @@ test "replay names a checker that can't be run, and prints no grid" {
   code = each(126, 127)
   with_tool(() => {
     answer_with([code])
-    expect run_command("replay old.json --check ./mine") == CommandResult {
+    expect replay_text(sample_steps, "--check ./mine") == CommandResult {
       exit_code: 2,
       stderr: "shrink-terrain: can't run `./mine`: exit code {code}\ncheck 1\n",
     }
@@ -89,7 +71,7 @@ test "replay names a checker that can't be run, and prints no grid" {
 test "a shell that won't start isn't a failure of the terrain" {
   with_tool(() => {
     Exec.only_scripts = true
-    refused = run_command("replay old.json --check ./mine")
+    refused = replay_text(sample_steps, "--check ./mine")
     expect refused.exit_code == 2 and refused.stdout == ""
     expect refused.stderr.starts_with("shrink-terrain: can't run `./mine`: ")
   })
@@ -98,23 +80,18 @@ test "a shell that won't start isn't a failure of the terrain" {
 test "replay refuses a timeout that's too short, or has no checker" {
   options = each("--timeout 5", "--check mine --timeout 0")
   with_tool(() => {
-    refused = run_command("replay old.json {options}")
+    refused = replay_text(sample_steps, options)
     expect refused.exit_code == 2 and refused.stdout == "" and refused.stderr.contains("--timeout")
   })
-}
-
-// The same steps, with these members in place of the property.
-fn write_steps(members: Str) {
-  write_file("steps.json", old_steps.replace(`"property":"flood",`, members))
 }
 
 test "replay says which kind was recorded, and runs nothing" {
   (failure, kind) = each((`{"exit-code":3}`, "exit code 3"), (`"timed-out"`, "timed out"))
   with_tool(() => {
-    write_steps(`"failure":` + "{failure},")
-    expect run_command("replay steps.json") == CommandResult {
-      stdout: old_grid,
-      stderr: "This terrain was recorded as breaking the check ({kind}), and wasn't checked again.\n",
+    expect replay_text(steps_file(sample_step, broken: [`"failure":` + failure])) == CommandResult {
+      stdout: sample_grid,
+      stderr: "This terrain was recorded as breaking the check ({kind}), "
+        + "and wasn't checked again.\n",
     }
 
     expect Exec.calls.is_empty()
@@ -124,25 +101,24 @@ test "replay says which kind was recorded, and runs nothing" {
 test "replay --check goes by the checker, and not by the kind that was recorded" {
   with_tool(() => {
     answer_with([4])
-    write_steps(`"failure":{"exit-code":3},`)
+    write_file("steps.json", steps_file(sample_step, broken: [`"failure":{"exit-code":3}`]))
     expect run_command("replay --check mine steps.json") == CommandResult {
-      stdout: old_grid,
+      stdout: sample_grid,
       stderr: "This terrain breaks the check (exit code 4).\ncheck 1\n",
     }
   })
 }
 
 test "replay refuses a file that doesn't record one property or one possible failure" {
-  members = each(
-    "",
-    `"property":"flood","failure":"timed-out",`,
-    `"failure":{"exit-code":0},`,
-    `"failure":{"exit-code":127},`,
-    `"failure":{"exit-code":256},`,
+  broken: List<Text> = each(
+    [],
+    [`"property":"flood"`, `"failure":"timed-out"`],
+    [`"failure":{"exit-code":0}`],
+    [`"failure":{"exit-code":127}`],
+    [`"failure":{"exit-code":256}`],
   )
   with_tool(() => {
-    write_steps(members)
-    refused = run_command("replay steps.json")
+    refused = replay_text(steps_file(sample_step, broken: broken))
     expect refused.exit_code == 2 and refused.stdout == "" and refused.stderr.contains("failure")
   })
 }
@@ -150,21 +126,16 @@ test "replay refuses a file that doesn't record one property or one possible fai
 test "a file that names a command is refused, and nothing is run" {
   (name, options) = (each("check", "command"), each("", "--check mine"))
   with_tool(() => {
-    write_steps(`"failure":"timed-out",` + "\"{name}\":\"theirs\",")
-    expect run_command("replay steps.json {options}").exit_code == 2 and Exec.calls.is_empty()
+    contents = steps_file(sample_step, broken: [`"failure":"timed-out"`, "\"{name}\":\"theirs\""])
+    expect replay_text(contents, options).exit_code == 2 and Exec.calls.is_empty()
   })
 }
 
 const tiny_search = "find --check mine --seed 7 --width 2 --height 1 --octaves 1"
 
-fn all_files() -> Map<Text, List<u8>> { main_host().edit_disk(disk => copy disk.files) }
-
 // Runs the search over an earlier result, and checks that it changes no file.
 fn search_without_saving(options: Str = "") -> CommandResult {
-  for name in ["grid.txt", "terrain.ppm", "steps.json"] {
-    write_file("counterexample/{name}", name)
-  }
-
+  for name in result_names { write_file("counterexample/{name}", name) }
   earlier = all_files()
   ended = run_command("{tiny_search} {options}")
   expect all_files() == earlier

@@ -6,12 +6,11 @@ import server/scenarios {
 import sim { FaultKind }
 import ./drainage { Property }
 import ./helpers { Drawing, read_grid }
+import ./machine {
+  all_files, first_grid, replay_text, result_names, sample_grid, sample_step, steps_file, with_tool,
+}
 import ./picture
 import ./plain
-
-fn with_tool(scene: fn()) { scenarios.run(main, autostart: false, scene) }
-
-const first_grid = "499 499 499\n499 450 499\n499 450 499\n499 499 499\n"
 
 test "find prints the smallest terrain, and says how it got there" with scenarios {
   with_tool(() => {
@@ -161,8 +160,6 @@ test "nothing is saved if the property holds" with scenarios {
   })
 }
 
-const result_names: List<Text> = ["grid.txt", "terrain.ppm", "steps.json"]
-
 fn saved_files() -> List<List<u8>?> {
   result_names.map(name => read_file_bytes("counterexample/{name}"))
 }
@@ -185,9 +182,7 @@ test "a folder that can't be made is an error" with scenarios {
   })
 }
 
-const kept_steps = `{"property": "flood", "start": {"seed": 7, "octaves": 1, `
-  + `"window": {"x": 0, "y": 0, "width": 3, "height": 2}}, "steps": []}`
-
+const kept_steps = steps_file(seed: 7, octaves: 1, window: `{"x":0,"y":0,"width":3,"height":2}`)
 const kept_grid = "9609 9690 9675\n9656 9689 9630\n"
 
 test "a folder in the picture's place costs neither the earlier result nor the new seed"
@@ -219,9 +214,6 @@ test "a folder in the grid's place doesn't cost the earlier steps" with scenario
 }
 
 const small_search = "find --width 16 --height 16 --out kept"
-
-// Every file on the machine, so that a working file shows too.
-fn all_files() -> Map<Text, List<u8>> { main_host().edit_disk(disk => copy disk.files) }
 
 fn write_earlier(names: [Text]) {
   write_file("kept/note", "mine")
@@ -466,22 +458,10 @@ test "replay prints the saved grid" with scenarios {
   })
 }
 
-fn replay_text(contents: Str) -> CommandResult {
-  write_file("steps.json", contents)
-  run_command("replay steps.json")
-}
-
-fn recipe(steps: Str, window: Str = `{"width":3,"height":2}`) -> Text {
-  `{"property":"flood","start":{"seed":1,"octaves":5,"window":` + "{window}},\"steps\":[{steps}]}"
-}
-
 test "replay says when the property holds" with scenarios {
   with_tool(() => {
-    expect replay_text(recipe(`{"flatten":{"cell":{"x":2,"y":0},"toward":"south-west"}}`))
-      == CommandResult {
-        stdout: "1735 2117 1833\n2010 1833 2152\n",
-        stderr: "This terrain doesn't break flood.\n",
-      }
+    expect replay_text(steps_file(sample_step))
+      == CommandResult { stdout: sample_grid, stderr: "This terrain doesn't break flood.\n" }
   })
 }
 
@@ -493,7 +473,7 @@ test "replay refuses a step that breaks a rule" with scenarios {
     `{"flatten":{"cell":{"x":9223372036854775807,"y":0},"toward":"east"}}`,
   )
   with_tool(() => {
-    expect replay_text(recipe(step)) == CommandResult {
+    expect replay_text(steps_file(step)) == CommandResult {
       exit_code: 2,
       stderr: "shrink-terrain: step 1 isn't allowed on the terrain before it\n",
     }
@@ -503,7 +483,7 @@ test "replay refuses a step that breaks a rule" with scenarios {
 test "replay refuses to raise a cell" with scenarios {
   step = `{"flatten":{"cell":{"x":0,"y":0},"toward":"east"}}`
   with_tool(() => {
-    expect replay_text(kept_steps.replace("[]", "[{step}]")) == CommandResult {
+    expect replay_text(steps_file(step, seed: 7, octaves: 1)) == CommandResult {
       exit_code: 2,
       stderr: "shrink-terrain: step 1 isn't allowed on the terrain before it\n",
     }
@@ -511,9 +491,13 @@ test "replay refuses to raise a cell" with scenarios {
 }
 
 test "replay drops octaves, narrows the window and cuts a row" with scenarios {
-  contents = `{"failure":"timed-out",`
-    + `"start":{"seed":9,"octaves":4,"window":{"x":0,"y":0,"width":8,"height":8}},`
-    + `"steps":[{"keep-octaves":2},{"narrow":{"x":2,"y":1,"width":3,"height":3}},{"cut-row":0}]}`
+  contents = steps_file(
+    `{"keep-octaves":2},{"narrow":{"x":2,"y":1,"width":3,"height":3}},{"cut-row":0}`,
+    seed: 9,
+    octaves: 4,
+    window: `{"x":0,"y":0,"width":8,"height":8}`,
+    broken: [`"failure":"timed-out"`],
+  )
   with_tool(() => {
     expect replay_text(contents) == CommandResult {
       stdout: "7175 7035 6805\n7523 7361 7095\n",
@@ -524,7 +508,6 @@ test "replay drops octaves, narrows the window and cuts a row" with scenarios {
 }
 
 test "steps that were saved before there were cuts give the grid that they did" with scenarios {
-  start = `{"seed":9,"octaves":5,"window":{"x":0,"y":0,"width":6,"height":5}}`
   steps = [
     `{"keep-octaves":3}`,
     `{"narrow":{"x":0,"y":0,"width":5,"height":5}}`,
@@ -541,7 +524,12 @@ test "steps that were saved before there were cuts give the grid that they did" 
     `{"flatten":{"cell":{"x":1,"y":2},"toward":"north"}}`,
     `{"flatten":{"cell":{"x":2,"y":2},"toward":"north"}}`,
   ]
-  contents = `{"property":"flood-downhill","start":` + "{start},\"steps\":[{steps.join(",")}]}"
+  contents = steps_file(
+    steps.join(","),
+    seed: 9,
+    window: `{"x":0,"y":0,"width":6,"height":5}`,
+    broken: [`"property":"flood-downhill"`],
+  )
   with_tool(() => {
     expect replay_text(contents) == CommandResult {
       stdout: "6265 6265 6265\n6265 6265 6265\n6265 6265 6265\n",
@@ -550,14 +538,12 @@ test "steps that were saved before there were cuts give the grid that they did" 
   })
 }
 
-fn slope_recipe(steps: Str, window: Str = `{"x":0,"y":0,"width":4,"height":4}`) -> Text {
-  recipe(steps, window).replace(`"seed":1,"octaves":5`, `"seed":9,"octaves":1`)
-}
+const square = `{"x":0,"y":0,"width":4,"height":4}`
 
 test "replay cuts rows and columns, and flattens a cell of what's left" with scenarios {
   steps = `{"cut-row":1},{"cut-column":1},{"flatten":{"cell":{"x":1,"y":1},"toward":"east"}}`
   with_tool(() => {
-    expect replay_text(slope_recipe(steps)) == CommandResult {
+    expect replay_text(steps_file(steps, seed: 9, octaves: 1, window: square)) == CommandResult {
       stdout: "5983 5075 4693\n6922 5751 5751\n7365 6601 6297\n",
       stderr: "This terrain doesn't break flood.\n",
     }
@@ -565,17 +551,17 @@ test "replay cuts rows and columns, and flattens a cell of what's left" with sce
 }
 
 test "replay names a cut that can't be made, and a change that can't follow one" with scenarios {
-  (contents, number) = each(
-    (slope_recipe(`{"cut-row":1},{"cut-row":3}`), 2),
-    (slope_recipe(`{"cut-row":-1}`), 1),
-    (slope_recipe(`{"cut-column":9223372036854775807}`), 1),
-    (slope_recipe(`{"cut-column":0}`, window: `{"x":3,"y":0,"width":1,"height":4}`), 1),
-    (slope_recipe(`{"cut-row":0},{"cut-row":0},{"cut-row":0},{"cut-row":0}`), 4),
-    (slope_recipe(`{"cut-row":1},{"narrow":{"x":0,"y":0,"width":2,"height":2}}`), 2),
-    (slope_recipe(`{"cut-column":1},{"keep-octaves":1}`), 2),
+  (window, steps, number) = each(
+    (square, `{"cut-row":1},{"cut-row":3}`, 2),
+    (square, `{"cut-row":-1}`, 1),
+    (square, `{"cut-column":9223372036854775807}`, 1),
+    (`{"x":3,"y":0,"width":1,"height":4}`, `{"cut-column":0}`, 1),
+    (square, `{"cut-row":0},{"cut-row":0},{"cut-row":0},{"cut-row":0}`, 4),
+    (square, `{"cut-row":1},{"narrow":{"x":0,"y":0,"width":2,"height":2}}`, 2),
+    (square, `{"cut-column":1},{"keep-octaves":1}`, 2),
   )
   with_tool(() => {
-    expect replay_text(contents) == CommandResult {
+    expect replay_text(steps_file(steps, seed: 9, octaves: 1, window)) == CommandResult {
       exit_code: 2,
       stderr: "shrink-terrain: step {number} isn't allowed on the terrain before it\n",
     }
@@ -585,11 +571,11 @@ test "replay names a cut that can't be made, and a change that can't follow one"
 test "replay refuses a file that's damaged or missing" with scenarios {
   contents = each(
     "",
-    recipe("").first_bytes(40),
-    recipe(`{"melt":1}`),
-    recipe(`{"keep-octaves":0}`),
-    recipe("", window: `{"width":0,"height":2}`),
-    recipe("", window: `{"x":10000000,"width":1,"height":2}`),
+    steps_file().first_bytes(40),
+    steps_file(`{"melt":1}`),
+    steps_file(`{"keep-octaves":0}`),
+    steps_file(window: `{"width":0,"height":2}`),
+    steps_file(window: `{"x":10000000,"width":1,"height":2}`),
   )
   with_tool(() => {
     for refused in [replay_text(contents), run_command("replay missing.json")] {
@@ -622,7 +608,7 @@ test "replay refuses to start from more than 25,000,000 cells, even to narrow th
   (width, height) = each((3, 8_333_334), (100_000, 100_000))
   steps = each("", `{"narrow":{"x":0,"y":0,"width":3,"height":2}}`)
   with_tool(() => {
-    write_file("huge.json", recipe(steps, window: "\{\"width\":{width},\"height\":{height}}"))
+    write_file("huge.json", steps_file(steps, window: "\{\"width\":{width},\"height\":{height}}"))
     expect_too_large("replay huge.json", width, height)
   })
 }
