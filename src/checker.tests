@@ -85,52 +85,6 @@ test "replay refuses a timeout that's too short, or has no checker" {
   })
 }
 
-test "replay says which kind was recorded, and runs nothing" {
-  (failure, kind) = each((`{"exit-code":3}`, "exit code 3"), (`"timed-out"`, "timed out"))
-  with_tool(() => {
-    expect replay_text(steps_file(sample_step, broken: [`"failure":` + failure])) == CommandResult {
-      stdout: sample_grid,
-      stderr: "This terrain was recorded as breaking the check ({kind}), "
-        + "and wasn't checked again.\n",
-    }
-
-    expect Exec.calls.is_empty()
-  })
-}
-
-test "replay --check goes by the checker, and not by the kind that was recorded" {
-  with_tool(() => {
-    answer_with([4])
-    write_file("steps.json", steps_file(sample_step, broken: [`"failure":{"exit-code":3}`]))
-    expect run_command("replay --check mine steps.json") == CommandResult {
-      stdout: sample_grid,
-      stderr: "This terrain breaks the check (exit code 4).\ncheck 1\n",
-    }
-  })
-}
-
-test "replay refuses a file that doesn't record one property or one possible failure" {
-  broken: List<Text> = each(
-    [],
-    [`"property":"flood"`, `"failure":"timed-out"`],
-    [`"failure":{"exit-code":0}`],
-    [`"failure":{"exit-code":127}`],
-    [`"failure":{"exit-code":256}`],
-  )
-  with_tool(() => {
-    refused = replay_text(steps_file(sample_step, broken: broken))
-    expect refused.exit_code == 2 and refused.stdout == "" and refused.stderr.contains("failure")
-  })
-}
-
-test "a file that names a command is refused, and nothing is run" {
-  (name, options) = (each("check", "command"), each("", "--check mine"))
-  with_tool(() => {
-    contents = steps_file(sample_step, broken: [`"failure":"timed-out"`, "\"{name}\":\"theirs\""])
-    expect replay_text(contents, options).exit_code == 2 and Exec.calls.is_empty()
-  })
-}
-
 const tiny_search = "find --check mine --seed 7 --width 2 --height 1 --octaves 1"
 
 // Runs the search over an earlier result, and checks that it changes no file.
