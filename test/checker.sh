@@ -1,31 +1,10 @@
 #!/bin/sh
 # Tests the built program, $PROGRAM, with real checkers. It runs in an empty folder.
 set -eu
+. "$(dirname "$0")/helpers.sh"
 
-# Runs a command, saves what it prints in the files out and err, and checks its exit code.
-expect_exit() {
-  expected_code=$1
-  shift
-  code=0
-  "$@" > out 2> err || code=$?
-  if [ "$code" != "$expected_code" ]; then
-    echo "$*: expected exit code $expected_code, but got $code: $(cat err)"
-    exit 1
-  fi
-}
-
-expect_text() {
-  grep -qF -- "$2" "$1" || { echo "expected '$2' in $1, but got: $(cat "$1")"; exit 1; }
-}
-
-# Prints a steps.json of the kind that a built-in property saves, for this width and height.
-old_steps() {
-  printf '{"property": "flood", "start": {"seed": 7, "octaves": 1, "window": '
-  printf '{"x": 0, "y": 0, "width": %s, "height": %s}}, "steps": []}\n' "$1" "$2"
-}
-
-old_steps 3 2 > old.json
-old_steps 300 300 > wide.json
+steps_file '"property": "flood"' 7 3 2 > old.json
+steps_file '"property": "flood"' 7 300 300 > wide.json
 
 # A crash is a failure, and what the checker prints isn't shown.
 expect_exit 0 "$PROGRAM" replay old.json \
@@ -97,7 +76,8 @@ expect_exit 0 "$PROGRAM" replay counterexample/steps.json
 diff out counterexample/grid.txt
 
 # A failure that takes two cells shrinks to two.
-expect_exit 0 "$PROGRAM" find --check 'test $(wc -w) -lt 2' --seed 12 --width 5 --height 3 --octaves 2
+expect_exit 0 "$PROGRAM" find --check 'test $(wc -w) -lt 2' \
+  --seed 12 --width 5 --height 3 --octaves 2
 printf '5097\n5097\n' | diff - out
 expect_text err 'Shrunk in 6 steps to 1 x 2 cells and 1 octave.'
 

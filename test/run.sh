@@ -1,22 +1,7 @@
 #!/bin/sh
 # Tests the output and exit codes of the built program, $PROGRAM. It runs in an empty folder.
 set -eu
-
-# Runs a command, saves what it prints in the files out and err, and checks its exit code.
-expect_exit() {
-  expected_code=$1
-  shift
-  code=0
-  "$@" > out 2> err || code=$?
-  if [ "$code" != "$expected_code" ]; then
-    echo "$*: expected exit code $expected_code, but got $code: $(cat err)"
-    exit 1
-  fi
-}
-
-expect_text() {
-  grep -qF -- "$2" "$1" || { echo "expected '$2' in $1, but got: $(cat "$1")"; exit 1; }
-}
+. "$(dirname "$0")/helpers.sh"
 
 expect_exit 0 "$PROGRAM" find
 printf '499 499 499\n499 450 499\n499 450 499\n499 499 499\n' | diff - out
@@ -57,8 +42,7 @@ expect_exit 0 "$PROGRAM" replay large/steps.json
 diff out large/grid.txt
 
 # They can be cut too.
-printf '{"failure": "timed-out", "start": {"seed": 1, "octaves": 1, "window": %s}, "steps": %s}' \
-  '{"width": 5000, "height": 5000}' '[{"cut-row": 4999}, {"cut-column": 0}]' > cut.json
+steps_file '"failure": "timed-out"' 1 5000 5000 '{"cut-row": 4999}, {"cut-column": 0}' > cut.json
 expect_exit 0 "$PROGRAM" replay cut.json
 test "$(wc -l < out)" -eq 4999
 test "$(tail -n 1 out | wc -w)" -eq 4999
