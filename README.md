@@ -1,18 +1,30 @@
 # shrink-terrain
 
-Finds a small terrain that makes a drainage routine fail. It generates terrains from layered noise,
-in whole millimetres, until one breaks a property. It then drops the finest octaves and narrows the
-window. After that it flattens single cells and cuts out whole rows and columns, by turns, until
-neither helps. A step is only kept if the property still fails, and a cut only if it also obeys
-[the basin rule](#whats-proved-and-whats-tested). The property is one that's built in, or a command
-that checks [your own routine](#checking-your-own-routine).
+This command is for people who write hydrology code. It finds a terrain on which a drainage routine
+goes wrong, and shrinks it until it's small enough to debug by eye. You can try it on the routines
+that are [built in](#properties), or on [your own](#checking-your-own-routine), in any language.
 
-## Running it
+It generates terrains from layers of noise, called octaves, until one breaks a property such as
+"after pits are filled, every cell drains to the edge". It then shrinks that terrain by four kinds
+of step, and keeps a step only if the terrain still fails:
+
+1. It **drops** the finest octaves.
+2. It **narrows** the window onto the noise, by a strip of rows or columns along one side.
+3. It **flattens** a cell, by lowering it to a neighbour's height.
+4. It **cuts** out a whole row or column, and the rest close up.
+
+The first two take turns until neither helps, and then the last two do. No flattening or cut is kept
+if it [adds a basin](#whats-proved-and-whats-only-tested).
+
+## Building and running it
+
+You need the Stet toolchain. The first command runs the proofs and the tests, which takes a few
+minutes, and builds the program. The second runs a search.
 
     stet release -o out/shrink-terrain
     out/shrink-terrain find
 
-That prints the grid, with a summary on standard error:
+The search prints a summary on standard error, and then the grid on standard output:
 
     Seed 1 breaks raise-pits with 64 x 64 cells and 5 octaves.
     Shrunk in 22 steps to 3 x 4 cells and 1 octave.
@@ -21,36 +33,53 @@ That prints the grid, with a summary on standard error:
     499 450 499
     499 499 499
 
-It also saves three files in `counterexample/`, or in the folder that `--out` names:
+The routine here only raises pits of one cell, so it leaves water in this basin of two. The first
+line is printed as soon as the failure is found, so you have the seed even if shrinking doesn't
+finish. Seeds are tried in order from `--seed`, which is 1 unless you give it, so a search always
+repeats. `find --help` lists the other options, such as `--tries`, `--width`, `--height` and
+`--octaves`.
+
+The exit code is 0 if a terrain was found or replayed, and 1 if the property held for every seed
+that was tried. It's 2 for a bad option or file, or a checker that can't be run, may be broken or
+whose answer varies.
+
+### What it saves
+
+A search saves three files in `counterexample/`, or in the folder that `--out` names. They replace
+those of an earlier result.
 
 | File | What it holds |
 |-|-|
 | `grid.txt` | The heights in millimetres, a line for each row, with north at the top |
 | `terrain.ppm` | A shaded map, with a red dot on each cell where the property fails |
-| `steps.json` | The property or the kind of failure, the seed and the steps, from which `replay` makes the grid again |
+| `steps.json` | The property or the kind of failure, the seed and the steps |
+
+If one of the three can't be written, they all stay as they were, and the error after the summary
+names it. If one is a link, the link itself is replaced, and whatever it led to is left alone. The
+folder may be a link too, and that one is followed.
+
+### Replaying a result
+
+`replay` makes the grid again from `steps.json` and prints it. It says whether the terrain breaks
+the property, and exits with 0 either way. Here `diff` finds no difference:
 
     out/shrink-terrain find --property two-sweeps --seed 1000 --out valley
     out/shrink-terrain replay valley/steps.json | diff - valley/grid.txt
 
-In `steps.json`, a cut is `{"cut-row": 3}` or `{"cut-column": 0}`. Rows, columns and flattened cells
-count from 0, in the grid as it stands at that step.
+You can edit the steps. A cut is `{"cut-row": 3}` or `{"cut-column": 0}`, and rows, columns and
+flattened cells count from 0 at the north-west corner of the grid as it stands at that step.
+`replay` refuses a step that adds octaves, leaves the window, doesn't lower its cell, cuts outside
+the grid, leaves no cells, or changes the octaves or the window after a flattening or a cut. It
+takes any other, even a cut that adds a basin.
 
-The summary's first line is printed as soon as the failure is found, so you have the seed even if
-shrinking doesn't finish.
-
-If one of the three files can't be written, they all stay as they were, and the error after the
-summary names it. If one is a link, the link itself is replaced, and whatever it led to is left
-alone. The folder may be a link too, and that one is followed.
-
-`find --help` lists the other options: `--tries`, `--width`, `--height` and `--octaves`. The exit
-code is 0 if a terrain was found or replayed, 1 if the property held for every seed that was tried,
-and 2 for a bad option or file, or a checker that can't be run, may be broken or whose answer
-varies.
+### Limits
 
 A terrain may have at most 25,000,000 cells, counted as width times height, and both commands refuse
-a larger one. At 5,000 x 5,000, a search that finds a failure takes from 10 seconds to a minute, and
-up to 1.8 GB of memory. A tall, thin terrain of as many cells takes up to 2.4 GB. A side may have up to
-10,000,000 cells, the noise up to 32 octaves, and heights are from 0 to 10,000 mm.
+a larger one. A side may have up to 10,000,000 cells, and the noise up to 32 octaves. Heights are
+whole millimetres from 0 to 10,000.
+
+At 5,000 x 5,000, a search that finds a failure takes from 10 seconds to a minute, and up to 1.8 GB
+of memory. A tall, thin terrain of as many cells takes up to 2.4 GB.
 
 ## Checking your own routine
 
@@ -152,94 +181,63 @@ Water can move to any of a cell's eight neighbours, and leaves the terrain at it
 | `flood-downhill` | After an exact fill, every cell drains to the edge without crossing a flat | Filling makes flats |
 | `flood` | After an exact fill (Priority-Flood), every cell drains to the edge | It is, so nothing is found |
 
-To build in another property, add a case to `Property` in src/drainage.stet, and list the cells
-that it gets wrong in `faulty_cells`. Then `stet build` makes tmp/main, which can search with it.
-Your routine has to cope with terrains as small as 1 x 1, since a panic ends the search with exit code
-101 and saves nothing. The search and the shrinker themselves, `search.by_property` and `shrink.by_property`,
-take any `readonly fn(Terrain) -> Bool`.
+To build in another property, add a case to `Property` in src/drainage.stet, and list the cells that
+it gets wrong in `faulty_cells`. Then `stet build` makes tmp/main, which can search with it. Your
+routine has to cope with terrains as small as 1 x 1, since a panic ends the search with exit code
+101 and saves nothing. The search and the shrinker themselves, `by_property` in src/search.stet and
+in src/shrink.stet, take any `readonly fn(Terrain) -> Bool`.
 
-`stet release` also runs the tests and the proofs. Before it will pass, give your case a plain
-version in src/plain.tests, add it to the examples in src/drainage.tests that break it, and run
-`stet accept`, since steps.json can now name it.
+Before `stet release` will pass, give your case a plain version in src/plain.tests, add it to the
+examples in src/drainage.tests that break it, and run `stet accept`, since steps.json can now name
+it.
 
-## What's proved, and what's tested
+## What's proved, and what's only tested
 
-Here, "the original" is the terrain that flattening starts from, once octaves have been dropped and
-the window narrowed. A basin's floor is a cell, or a level patch of cells, with only higher ground
-beside it. It may lie on the edge.
+These promises are proved for every run that finishes.
 
-Proved for every run that finishes, with a built-in property or whatever a checker answers:
-- No terrain of more than 25,000,000 cells is ever generated. `find` fails for a larger size without
-  searching or saving, and `replay` prints no grid for a file that starts from one.
-- No step raises the octave count, the width or the height.
-- Flattening lowers one cell to a neighbour's height and changes no other.
-- A cut takes out the one row or column that it names. The rest close up and keep their heights.
-- After a flattening, each floor includes every cell of a floor from before it, and no local minimum
-  is new.
-- The basin rule: after each cut that's kept, each floor holds all that's left, and at least one
-  cell, of a floor from just before. So a cut may trim a floor, even to one cell, but may not make
-  one or split one.
-- So each basin in the shrunk terrain goes back, step by step, to one of the original's, and no two
-  go back to the same one. Dropping octaves and narrowing can move basins or make them, and so can a
-  cut that you write into `steps.json`.
-- A search that succeeds has saved the shrunk terrain's grid, with a seed and steps that replay to
-  exactly that terrain. `replay` prints no grid but the one that its steps lead to.
-- The line with the seed is printed before any step is tried, even in a run that doesn't finish.
-- The whole summary is printed before a save begins. The save doesn't remove the earlier steps, or
-  move any new file into place, until it has written drafts of all three.
-- A step is refused if it adds octaves, leaves the window, doesn't lower its cell, cuts outside the
-  grid, leaves no cells, or changes the octaves or the window after a flattening or a cut. No other
-  step is.
-- The only program that's ever started is `sh -c`, with the command that `--check` gave on this
-  command line. Without that option, none is.
+- **The saved terrain really fails.** It failed before shrinking and after every step that was kept.
+  With a checker, each of those failures was of the same kind, and so was one more at the end.
+- **Flattening and cutting add no basin.** Each basin in the result goes back, step by step, to a
+  different one of the original's. "The original" is the terrain that's left once octaves have been
+  dropped and the window narrowed, since those two steps can move basins or make them.
+- **The result can be made again.** The saved seed and steps replay to exactly the saved grid, and
+  `replay` prints no grid but the one that its steps lead to.
+- **No step makes the terrain larger.** None raises the octave count, the width or the height. A
+  flattening changes just its one cell, and a cut takes out just its one row or column.
+- **It runs only the command that you give.** The only program that's ever started is `sh -c`, with
+  the `--check` on this command line.
 
-Proved with a built-in property:
-- The search starts with the seed, size and octaves that the options give, and shrinks the first
-  seed in order whose terrain breaks the chosen property. If it finds none, the property held for
-  all of the `--tries` seeds, and nothing is written.
-- The property fails on the generated terrain and after every step that's kept.
-- The original would stop failing with any fewer octaves, or with a strip of any number of rows or
-  columns dropped from any one side.
-- The shrunk terrain would stop failing with any one cell lowered to a neighbour's height, or after
-  any one cut that obeys the basin rule.
+A basin is known by its floor, which is a cell or a level patch of cells with only higher ground
+beside it. It may lie on the edge. After a flattening, each floor holds the whole of an earlier one,
+and no local minimum is new. After a cut, each floor holds all that's left, and at least one cell,
+of a floor from just before. So a cut may trim a floor, but may not make one or split one.
 
-A smaller terrain may still fail. A cut that adds a basin, narrowing two sides at once, or taking
-several steps at once might do better.
+With a built-in property, it's also proved that the first seed to fail is the one that's shrunk,
+that "held" means that none of them failed, and that searching and shrinking end if each check does.
+No single step would shrink the result further. That is, the original would stop failing with any
+fewer octaves or without any one strip, and the result would after any one flattening, or any one
+cut that adds no basin. A smaller terrain may still fail, since several steps at once, a cut that
+adds a basin or another seed might do better. The compiler ensures that a check can't change the
+terrain.
 
-Proved with a checker:
-- A saved terrain failed with the same kind as the first failure, before shrinking, after every step
-  that was kept, and in one more check at the end. Each check is handed that terrain's grid. Reading
-  the kind from how the command ended is only tested.
-- A single cell whose kind is exit code 1 or 2 is never saved, and no grid is printed for it. Once
-  shrinking has ended, only that, an answer that varies or an error keeps a result from being saved.
+Some safeguards are proved too. No terrain over the size limit is generated, and `replay` refuses
+just the steps listed above. The seed is printed before any step is tried, and the whole summary
+before a save begins. A save removes or replaces none of the earlier three files until it has
+written drafts of all the new ones. A single cell whose kind is exit code 1 or 2 is never saved.
 
-With a built-in property, it's also proved that the search and the shrinking end, if each check of
-it does. The compiler ensures that checking a terrain can't change it.
+The proofs take a property's answers and a seed's heights as the code gives them, and don't say that
+those are right. The rest is only tested:
 
-The proofs are about the properties above, and a release makes them again for any that you add. They
-take a property's answers and a seed's heights as the code gives them, and don't say that those are
-right.
-
-Only tested:
-- With a checker: which terrains are tried and in what order, that shrinking ends, that the result
-  is as small as a built-in property's, and that the run ends whenever the command can't be run.
-- The order in which cuts are tried, and how they take turns with flattening.
-- That a `steps.json` from before there were cuts gives the grid that it did.
-- Timeouts and what they kill, unread input, floods of output, the 2,000 bytes of standard error,
-  which lines become dots, and which descriptors a check gets. The checker above is run as shown,
-  and compared with `raise-pits`.
-- The drainage routines, and that they end. All four properties are compared with slow, plain
-  versions that share no code with them, on small terrains, mazes and noise.
-- That the first three properties have failures to find, and how small the results get.
-- That a seed's noise stays the same from one build to the next, that a narrower window shows the
-  same ground, and that the finest octaves are the ones dropped.
-- That the directions are the eight around a cell, and that the grid's text shows its heights.
-- The picture. The saved one is read back, and its red dots are compared with the cells where the
-  plain version of the property fails.
-- Reading the options and the file to replay, the messages, which file gets which name, and what
-  reaches the disk, including when a name is a link, a save is interrupted or two run at once.
-- That a save notices in time when there's no room, a file may not be replaced or a folder has its
-  name. It then leaves the earlier files as they were, and no draft.
+- The four properties are compared with slow, plain versions that share no code with them. Tests
+  also show that the routines end, and that the first three have small failures to find.
+- Tests pin each seed's noise, which octaves are dropped, the order in which cuts are tried, and
+  that an old `steps.json` gives the grid that it did.
+- With a checker, tests cover which terrains are tried, that shrinking ends and how small it gets.
+  They also cover how its exit code, its output and its descriptors are handled, its timeouts, and
+  a command that can't be run. The checker above is run as shown, and compared with `raise-pits`.
+- Tests cover the options, the messages, the grid's text, the picture and reading the file to
+  replay. They also cover which file gets which name and what reaches the disk, including when a
+  name is a link, a save fails or is interrupted, or two run at once.
 
 Indexes and arithmetic that aren't proved safe are checked at run time, as is the range of the
-noise.
+noise. `stet prove` runs all the proofs, and `stet test --scripts` all the tests.
