@@ -222,8 +222,9 @@ terrain.
 
 Some safeguards are proved too. No terrain over the size limit is generated, and `replay` refuses
 just the steps listed above. The seed is printed before any step is tried, and the whole summary
-before a save begins. A save removes or replaces none of the earlier three files until it has
-written drafts of all the new ones. A single cell whose kind is exit code 1 or 2 is never saved.
+before a save begins. A save doesn't remove the earlier steps, or move any new file into place,
+until it has written drafts of all three. A single cell whose kind is exit code 1 or 2 is never
+saved.
 
 The proofs take a property's answers and a seed's heights as the code gives them, and don't say that
 those are right. The rest is only tested:
