@@ -1,6 +1,6 @@
 // Finds a terrain's floors, to say whether a cut adds a basin. Flattening can't add one, but a cut
 // can take away an outlet, or split a floor.
-import ./basins { Floor, is_alike, is_floor, is_left_within, is_within, cut_adds_no_basin, touches }
+import ./basins { Floor, cut_adds_no_basin, is_alike, is_floor, is_left_within, is_within, touches }
 import ./cut { Cut, place_after }
 import ./terrain { Cell, Direction, Terrain }
 

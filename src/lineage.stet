@@ -2,8 +2,9 @@
 // follows each basin of a shrunk terrain back to the one that flattening started from. Only claims
 // use it.
 import ./basins {
-  Floor, flattening_adds_no_basin, flattening_adds_no_minimum, flattening_rule_carries_over,
-  is_alike, is_basin, is_floor, is_left_within, is_within, cut_adds_no_basin, overlap, touches,
+  Floor, cut_adds_no_basin, flattening_adds_no_basin, flattening_adds_no_minimum,
+  flattening_rule_carries_over, is_alike, is_basin, is_floor, is_left_within, is_within, overlap,
+  touches,
 }
 import ./cut { place_after }
 import ./noise { Source }

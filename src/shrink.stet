@@ -5,14 +5,15 @@ import ./flatten { can_flatten }
 import ./floors { cut_adds_basin }
 import ./noise { Source, Window }
 import ./smallest {
-  is_lost_by, is_one_strip_less, is_smallest, needs_its_height, needs_its_rows_and_columns,
-  needs_its_octaves, needs_its_window,
+  is_lost_by, is_one_strip_less, is_smallest, needs_its_height, needs_its_octaves,
+  needs_its_rows_and_columns, needs_its_window,
 }
 import ./steps { Flattening, Step, Trail, fails_throughout }
 import ./terrain { Cell, Direction, Side, Terrain }
 
 part proofs/shrink
 
+// Shrinks a terrain that the search found, until no one step would keep the property failing.
 pub fn by_property(edit trail: Trail, holds: readonly fn(Terrain) -> Bool) {
   proved require not trail.specimen.is_edited and fails_throughout(trail, holds)
   claim trail.start == old trail.start

@@ -27,8 +27,8 @@ pub fn Slot.write_draft(self, contents: [u8]) {
       _ = io.open_to_write(@path, create: false)
       @create_draft(contents, permissions_from: @path)
     }
-    // A link has no permissions to pass on. The draft has to come before the question, since its
-    // owner is how we learn which user we are.
+    // A link has no permissions to pass on. Whether we may replace it can only be decided once the
+    // draft is there, since the draft's owner is how we learn which user we are.
     some(:link) => {
       @create_draft(contents, permissions_from: none)
       if @is_held_by_its_owner() { fail io.error(@path, :denied) }

@@ -1,6 +1,6 @@
 // The steps that shrink a terrain, and the record of them that lets it be made again.
 import json { Json }
-import ./basins { flattening_adds_no_basin, flattening_adds_no_minimum, cut_adds_no_basin }
+import ./basins { cut_adds_no_basin, flattening_adds_no_basin, flattening_adds_no_minimum }
 import ./cut { Cut, can_cut, cut_out, is_cut }
 import ./flatten { can_flatten, flattened, is_flattening }
 import ./noise { Octaves, Source, Window }
